@@ -1,0 +1,58 @@
+// The command line. Each command works out all of its output, and prints it once the store is free.
+import cli
+import error
+import io
+import ./records
+import ./store
+
+// Keeps whole numbers in a folder, and repairs calculations on them that have gone stale.
+data Options { folder: cli.File, command: Command }
+
+Options is cli.Cli { folder as "STORE", command as "COMMAND" }
+
+type Command =
+  | init                             // make an empty store
+  | set(key: RecordKey, value: Int)  // store one record
+  | load(file: cli.File)             // store a file of KEY = NUMBER lines, all or none
+  | remove(key: RecordKey)           // remove one record
+  | get(key: RecordKey)              // print one record's number
+  | list(key: RecordKey?)            // print all the records, or those at or below a key
+
+type RecordKey = Text
+  where records.is_key(it), "must be like body/3/bust, with no leading zeros in a number"
+
+fn run(folder: Path, command: Command) -> Text {
+  match command {
+    :init => store.create(folder)
+    :set(key, value) => store.change(folder, (edit catalog) => catalog.records[key] = value)
+    :load(file) => {
+      loaded = records.parse(io.read_text(file.path()))
+      store.change(
+        folder,
+        (edit catalog) => for key, value in loaded { catalog.records[key] = value },
+      )
+    }
+    :remove(key) => store.change(folder, (edit catalog) => {
+      _ = catalog.records.swap_remove(key) else fail no_record(key)
+    })
+    :get(key) => return "{store.load(folder).records.get(key) else fail no_record(key)}\n"
+    :list(key) => return records.listing(store.load(folder).records, key)
+  }
+
+  ""
+}
+
+fn no_record(key: Str) -> error.Error { error.other("there's no record {key}") }
+
+fn main() -> u8 {
+  options = cli.read<Options>("restitch") catch e { return cli.report(e) }
+  output = run(options.folder.path(), options.command) catch e {
+    return io.report(1, "restitch: {e}")
+  }
+
+  io.with_stdout(add => add(output)) catch e {
+    return io.report(3, "restitch: the command was carried out, but its output was lost: {e}")
+  }
+
+  0
+}
