@@ -1,0 +1,182 @@
+// Reads a script's text. README.md describes the language.
+import scan
+import ./arithmetic { Operator }
+import ./records
+import ./script { Expr, Formula, Input, KeyPart, KeyPattern }
+
+const name_bytes = ascii_set_where(c => c is 'a'..='z' | 'A'..='Z' | '0'..='9' | '_')
+const keywords: List<Text> = ["and", "or", "not", "exists", "if", "else", "for", "in", "to"]
+
+table Function  | operator: Operator {
+  min           | :min
+  max           | :max
+  round_down    | :round_down
+  round_up      | :round_up
+  round_nearest | :round_nearest
+}
+
+// A sign comes before any shorter one that it starts with.
+const comparisons: List<(Text, Operator)> = [
+  ("==", :equal),
+  ("!=", :unequal),
+  ("<=", :at_most),
+  (">=", :at_least),
+  ("<", :less),
+  (">", :greater),
+]
+
+const sums: List<(Text, Operator)> = [("+", :add), ("-", :subtract)]
+const products: List<(Text, Operator)> = [("*", :multiply), ("/", :divide), ("%", :remainder)]
+
+type Parser {
+  scanner: scan.Scanner,
+  assigned: Set<Text> = Set(),  // The variables that have a value here, whichever way it's reached.
+  inputs: List<Input> = [],     // What the formula that's being read has used so far.
+}
+
+fn Parser.new(source: Str) -> Parser {
+  Parser { scanner: scan.new(source.trim_prefix("\u{feff}"), scan.Comments { line: "#" }) }
+}
+
+fn Parser.formula(edit self) -> Formula {
+  expr = @disjunction()
+  Formula { inputs: replace(edit @inputs, []), expr }
+}
+
+fn Parser.disjunction(edit self) -> Expr {
+  max_depth 1000
+
+  var left = @conjunction()
+  while @eat_keyword("or") { left = :choose(left, :number(1), as_truth(@conjunction())) }
+  left
+}
+
+fn Parser.conjunction(edit self) -> Expr {
+  var left = @negation()
+  while @eat_keyword("and") { left = :choose(left, as_truth(@negation()), :number(0)) }
+  left
+}
+
+fn as_truth(take expr: Expr) -> Expr { :binary(:unequal, expr, :number(0)) }
+
+fn Parser.negation(edit self) -> Expr {
+  max_depth 1000
+
+  if @eat_keyword("not") { :binary(:equal, @negation(), :number(0)) } else { @comparison() }
+}
+
+fn Parser.comparison(edit self) -> Expr {
+  left = @sum()
+  operator = @eat_operator(comparisons) else return left
+  right = @sum()
+  if @eat_operator(comparisons) is not none { fail @scanner.error("join comparisons with `and`") }
+  :binary(operator, left, right)
+}
+
+fn Parser.sum(edit self) -> Expr {
+  var left = @product()
+  while @eat_operator(sums) is some(operator) { left = :binary(operator, left, @product()) }
+  left
+}
+
+fn Parser.product(edit self) -> Expr {
+  var left = @operand()
+  while @eat_operator(products) is some(operator) { left = :binary(operator, left, @operand()) }
+  left
+}
+
+fn Parser.operand(edit self) -> Expr {
+  max_depth 1000
+
+  if @scanner.eat_token("-") { return :binary(:subtract, :number(0), @operand()) }
+  if @eat_keyword("exists") { return :exists(@add_input(:record(@key()))) }
+  match @scanner.skip_to_token() {
+    some('0'..='9') => @number()
+    some('[') => :input(@add_input(:record(@key())))
+    some('(') => {
+      @scanner.expect_token("(")
+      inner = @disjunction()
+      @scanner.expect_token(")")
+      inner
+    }
+    else => @call_or_variable()
+  }
+}
+
+fn Parser.number(edit self) -> Expr {
+  start = @scanner.offset()
+  digits = @scanner.eat_word(name_bytes)
+  if digits.to_int() is some(number) and @scanner.peek_byte() != '.' { return :number(number) }
+  fail @scanner.error_at(start, "expected a whole number that fits in 64 bits")
+}
+
+fn Parser.call_or_variable(edit self) -> Expr {
+  start = @scanner.offset()
+  name = @name("a number, a name or a [key]")
+  if not @scanner.eat_token("(") { return :input(@add_variable(name, start)) }
+
+  function = Function.from_name(name) else fail @scanner.error_at(start, "{name} isn't a function")
+  first = @disjunction()
+  @scanner.expect_token(",")
+  second = @disjunction()
+  @scanner.expect_token(")")
+  :binary(function.operator, first, second)
+}
+
+fn Parser.key(edit self) -> KeyPattern {
+  @scanner.expect_token("[")
+  var pattern: KeyPattern = [@key_part()]
+  while @scanner.eat("/") { pattern.push(@key_part()) }
+  @scanner.expect_token("]")
+  pattern
+}
+
+fn Parser.key_part(edit self) -> KeyPart {
+  start = @scanner.offset()
+  if @scanner.eat(`{`) {
+    name = @name("a name")
+    _ = @add_variable(name, start)
+    @scanner.expect_token("}")
+    return :hole(name)
+  }
+
+  part = @scanner.eat_while(records.part_bytes)
+  if records.is_key_part(part) { return :fixed(part) }
+  fail @scanner.error_at(start, `expected a word, a {name} or a number with no leading zeros`)
+}
+
+fn Parser.name(edit self, expected: Str) -> Text {
+  _ = @scanner.skip_to_token()
+  start = @scanner.offset()
+  name: Text = @scanner.eat_word(name_bytes)
+  if name.is_empty() or name[0].is_digit() or keywords.has(name) {
+    fail @scanner.error_at(start, "expected {expected}")
+  }
+
+  name
+}
+
+fn Parser.add_variable(edit self, name: Str, start: Size) -> Size {
+  if not @assigned.has(name) {
+    fail @scanner.error_at(start, "{name} may have no value here")
+  }
+
+  @add_input(:variable(name))
+}
+
+// Returns the input's position. One that's used twice is only read once.
+fn Parser.add_input(edit self, take input: Input) -> Size {
+  if @inputs.find(input) is some(position) { return position }
+  @inputs.push(input)
+  @inputs.size - 1
+}
+
+fn Parser.eat_keyword(edit self, keyword: Str) -> Bool { @scanner.eat_keyword(keyword, name_bytes) }
+
+fn Parser.eat_operator(edit self, operators: [(Text, Operator)]) -> Operator? {
+  for (sign, operator) in operators {
+    if @scanner.eat_token(sign) { return operator }
+  }
+
+  none
+}
