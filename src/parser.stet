@@ -2,7 +2,7 @@
 import scan
 import ./arithmetic { Operator }
 import ./records
-import ./script { Expr, Formula, Input, KeyPart, KeyPattern }
+import ./script { Expr, Formula, Input, KeyPart, KeyPattern, Script, Statement }
 
 const name_bytes = ascii_set_where(c => c is 'a'..='z' | 'A'..='Z' | '0'..='9' | '_')
 const keywords: List<Text> = ["and", "or", "not", "exists", "if", "else", "for", "in", "to"]
@@ -30,17 +30,108 @@ const products: List<(Text, Operator)> = [("*", :multiply), ("/", :divide), ("%"
 
 type Parser {
   scanner: scan.Scanner,
+  lines: scan.LineIndex,
+  formulas: List<Formula> = [],
+  loops: List<Text> = [],
   assigned: Set<Text> = Set(),  // The variables that have a value here, whichever way it's reached.
   inputs: List<Input> = [],     // What the formula that's being read has used so far.
 }
 
-fn Parser.new(source: Str) -> Parser {
-  Parser { scanner: scan.new(source.trim_prefix("\u{feff}"), scan.Comments { line: "#" }) }
+pub fn parse(source: Str) -> Script {
+  var parser = Parser.new(source.trim_prefix("\u{feff}")), body = List<Statement>()
+  while parser.scanner.skip_to_token() is not none { body.push(parser.statement()) }
+  Script { formulas: parser.formulas, body }
 }
 
-fn Parser.formula(edit self) -> Formula {
+fn Parser.new(source: Str) -> Parser {
+  Parser {
+    scanner: scan.new(source, scan.Comments { line: "#" }),
+    lines: scan.LineIndex.new(source),
+  }
+}
+
+fn Parser.statement(edit self) -> Statement {
+  max_depth 1000
+
+  start = @token_start()
+  if @eat_keyword("if") { return @branch(start) }
+  if @eat_keyword("for") { return @repeat(start) }
+  if @scanner.peek_byte() == '[' {
+    key = @key()
+    @scanner.expect_token("=")
+    return :write(key, @formula(start))
+  }
+
+  variable = @name("a statement")
+  if @loops.has(variable) {
+    fail @scanner.error_at(start, "{variable} is a loop's counter")
+  }
+
+  @scanner.expect_token("=")
+  formula = @formula(start)
+  @assigned.add(variable)
+  :assign(variable, formula)
+}
+
+fn Parser.block(edit self) -> List<Statement> {
+  @scanner.expect_token(`{`)
+  var body = List<Statement>()
+  while not @scanner.eat_token("}") {
+    if @scanner.is_at_end() { fail @scanner.error("expected a closing brace") }
+    body.push(@statement())
+  }
+
+  body
+}
+
+// A variable has a value after an `if` only if both ways give it one. Otherwise one size could
+// pick up what the size before it left behind.
+fn Parser.branch(edit self, start: Size) -> Statement {
+  condition = @formula(start)
+  assigned_before = copy @assigned
+  chosen = @block()
+  assigned_if_chosen = replace(edit @assigned, assigned_before)
+  otherwise = @else_block()
+  @assigned = @assigned.intersection(assigned_if_chosen)
+  :branch(condition, chosen, otherwise)
+}
+
+fn Parser.else_block(edit self) -> List<Statement> {
+  if not @eat_keyword("else") { return [] }
+  var ahead = copy @scanner
+  if ahead.eat_keyword("if", name_bytes) { [@statement()] } else { @block() }
+}
+
+fn Parser.repeat(edit self, start: Size) -> Statement {
+  counter = @name("a name")
+  if @assigned.has(counter) { fail @scanner.error_at(start, "{counter} is already in use") }
+  @expect_keyword("in")
+  first = @formula(start)
+  last_start = @token_start()
+  @expect_keyword("to")
+  last = @formula(last_start)
+  @formulas[last].text = "for {counter} {@formulas[last].text}"
+
+  assigned_before = copy @assigned  // The body may not run at all.
+  @assigned.add(counter)
+  @loops.push(counter)
+  body = @block()
+  _ = @loops.pop()
+  @assigned = assigned_before
+  :repeat(counter, first, last, body)
+}
+
+// Reads an expression, which ends a formula that began at `start`, and returns its position.
+fn Parser.formula(edit self, start: Size) -> Size {
   expr = @disjunction()
-  Formula { inputs: replace(edit @inputs, []), expr }
+  text = on_one_line(@scanner.text_since(start))
+  inputs = replace(edit @inputs, [])
+  @formulas.push(Formula { line: @lines.line_at(start), text, loops: @loops, inputs, expr })
+  @formulas.size - 1
+}
+
+fn on_one_line(code: Str) -> Text {
+  code.lines().map(line => line.cut('#').0).join(" ").words().list().join(" ")
 }
 
 fn Parser.disjunction(edit self) -> Expr {
@@ -146,8 +237,7 @@ fn Parser.key_part(edit self) -> KeyPart {
 }
 
 fn Parser.name(edit self, expected: Str) -> Text {
-  _ = @scanner.skip_to_token()
-  start = @scanner.offset()
+  start = @token_start()
   name: Text = @scanner.eat_word(name_bytes)
   if name.is_empty() or name[0].is_digit() or keywords.has(name) {
     fail @scanner.error_at(start, "expected {expected}")
@@ -169,6 +259,15 @@ fn Parser.add_input(edit self, take input: Input) -> Size {
   if @inputs.find(input) is some(position) { return position }
   @inputs.push(input)
   @inputs.size - 1
+}
+
+fn Parser.token_start(edit self) -> Size {
+  _ = @scanner.skip_to_token()
+  @scanner.offset()
+}
+
+fn Parser.expect_keyword(edit self, keyword: Str) {
+  if not @eat_keyword(keyword) { fail @scanner.error("expected `{keyword}`") }
 }
 
 fn Parser.eat_keyword(edit self, keyword: Str) -> Bool { @scanner.eat_keyword(keyword, name_bytes) }

@@ -2,9 +2,9 @@
 fn formula(source: Str) -> Formula {
   var parser = Parser.new(source)
   parser.assigned.add("size")
-  parsed = parser.formula()
+  position = parser.formula(0)
   parser.scanner.expect_end()
-  parsed
+  parser.formulas[position]
 }
 
 fn value(source: Str, inputs: [Int?] = []) -> Int { script.evaluate(formula(source).expr, inputs) }
@@ -57,4 +57,65 @@ test "a mistake in a formula is reported where it is" {
   expect formula_error("1 +") == "4: expected a number, a name or a [key]"
   expect formula_error("[a/03]") == `4: expected a word, a {name} or a number with no leading zeros`
   expect formula(each("(", "-", "not ").repeat(2000)) fails TooDeep {}
+}
+
+const sample = `
+  total = 0  # for all sizes
+  for size in 1 to [sizes] {
+    if size == 1 { ease = 2 } else if size < 4 { ease = 4 } else { ease = 6 }
+    [table/{size}] = total +  # carried over
+      ease
+  }
+  `
+
+test "each formula is labeled with its line, its loops and its text" {
+  expect parse(sample).formulas.map(found => "{found.line} {found.loops.size} {found.text}") == [
+    "1 0 total = 0",
+    "2 0 for size in 1",
+    "2 0 for size to [sizes]",
+    "3 1 if size == 1",
+    "3 1 ease = 2",
+    "3 1 if size < 4",
+    "3 1 ease = 4",
+    "3 1 ease = 6",
+    `4 1 [table/{size}] = total + ease`,
+  ]
+}
+
+test "the variables in a written key are inputs of the write" {
+  expect parse(`a = 1 [b/{a}] = 5`).formulas[1].inputs == [:variable("a")]
+}
+
+fn script_error(source: Str) -> Text {
+  _ = parse(source) catch scan.ParseError(e) { return e.message }
+  "accepted"
+}
+
+test "a variable can only be used where every path has given it a value" {
+  for source in [
+    `x = x + 1`,
+    `if 1 { x = 1 } y = x`,
+    `if 1 { x = 1 } else { y = x }`,
+    `if 1 {} else { x = 1 } y = x`,
+    `for i in 1 to 2 { x = 1 } y = x`,
+    `for x in 1 to 2 {} y = x`,
+    `for x in 1 to x {}`,
+  ] {
+    expect script_error(source) == "x may have no value here"
+  }
+}
+
+test "a mistake in a statement is reported" {
+  expect script_error(`for i in 1 to 2 { i = 3 }`) == "i is a loop's counter"
+  expect script_error(`i = 1 for i in 1 to 2 {}`) == "i is already in use"
+  expect script_error(`for i in 1 2 {}`) == "expected `to`"
+  expect script_error(`if 1 { x = 1`) == "expected a closing brace"
+  expect script_error(`else { x = 1 }`) == "expected a statement"
+  expect script_error("\u{feff}# nothing") == "accepted"
+}
+
+test "a damaged script is parsed or refused, and never panics" (position: u16, new_byte: Ascii?) {
+  at = Int(position) % sample.size
+  rest = if new_byte is some(byte) { "{Char(byte)}{sample[at + 1..]}" } else { "" }
+  _ = script_error("{sample[..at]}{rest}")
 }

@@ -18,7 +18,23 @@ pub type Expr =
   | binary(Operator, left: Expr, right: Expr)
   | choose(condition: Expr, chosen: Expr, otherwise: Expr)
 
-pub data Formula { inputs: List<Input>, expr: Expr }
+pub data Formula {
+  line: Int,
+  text: Text,         // What the list of steps calls it.
+  loops: List<Text>,  // The counters of the loops around it, outermost first.
+  inputs: List<Input>,
+  expr: Expr,
+}
+
+// A statement names its formulas by their positions in the script.
+pub type Statement =
+  | assign(variable: Text, formula: Size)
+  | write(KeyPattern, formula: Size)
+  | branch(condition: Size, chosen: List<Statement>, otherwise: List<Statement>)
+  | repeat(counter: Text, first: Size, last: Size, body: List<Statement>)
+
+// The formulas are in the order of the text. Saved steps rely on that to find theirs again.
+pub data Script { formulas: List<Formula>, body: List<Statement> }
 
 pub type Fault = math(MathError) | missing(position: Size)
 
