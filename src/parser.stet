@@ -225,10 +225,9 @@ fn Parser.key(edit self) -> KeyPattern {
 fn Parser.key_part(edit self) -> KeyPart {
   start = @scanner.offset()
   if @scanner.eat(`{`) {
-    name = @name("a name")
-    _ = @add_variable(name, start)
+    position = @add_variable(@name("a name"), start)
     @scanner.expect_token("}")
-    return :hole(name)
+    return :hole(position)
   }
 
   part = @scanner.eat_while(records.part_bytes)

@@ -37,7 +37,7 @@ test "each comparison is the one that its sign says" {
 
 test "a formula lists each of its inputs once, including the variables in its keys" {
   expect formula(`[body/{size}] + [ease] * size + [ease]`).inputs
-    == [:variable("size"), :record([:fixed("body"), :hole("size")]), :record([:fixed("ease")])]
+    == [:variable("size"), :record([:fixed("body"), :hole(0)]), :record([:fixed("ease")])]
 }
 
 test "a missing record only matters if its number is needed" {

@@ -1,9 +1,22 @@
 // A parsed script. Each of its steps works out one formula.
 import ./arithmetic { MathError, Operator }
 
-// A key such as body/{size}/bust, in which a hole stands for a variable's number.
+// A key such as body/{size}/bust, in which a hole stands for an earlier input's number.
 pub type KeyPattern = List<KeyPart>
-pub type KeyPart = fixed(Text) | hole(variable: Text)
+pub type KeyPart = fixed(Text) | hole(position: Size)
+
+pub fn key_of(pattern: [KeyPart], values: [Int?]) -> Text? {
+  var key = ""
+  for index, part in pattern {
+    if index > 0 { key.push('/') }
+    match part {
+      :fixed(text) => key.add(text)
+      :hole(position) => key.add_int(try values[position])
+    }
+  }
+
+  key
+}
 
 // Something that a formula reads. The variables in a key's holes are inputs too, so a lookup that
 // goes elsewhere always has a changed input.
