@@ -44,3 +44,63 @@ test "a run stops at the step that can't be worked out" {
     ..,
   }
 }
+
+// Runs a script on the records `before`, and repairs it for `after`.
+fn repaired(source: Str, before: Str, after: Str) -> Outcome {
+  repair(parser.parse(source), records.parse(after), fresh(source, before).steps)
+}
+
+fn Outcome.verdicts(self) -> Text { @steps.values().map(step => step.verdict.name).join(" ") }
+
+test "a change stops at the step that rounds it away" {
+  source = "count = round_up([bust], 8)  [half] = count / 2"
+  expect repaired(source, "bust = 97", "bust = 97\nother = 1").verdicts() == "reused reused"
+  expect repaired(source, "bust = 97", "bust = 104").verdicts() == "rerun reused"
+  expect repaired(source, "bust = 97", "bust = 105").verdicts() == "rerun rerun"
+}
+
+test "a reused step is taken from the earlier run, and isn't worked out again" {
+  source = "count = [bust] * 2  [half] = count / 2"
+  var earlier = fresh(source, "bust = 10").steps
+  earlier[StepId { formula: 0, counters: [] }].value = 500  // No calculation would give this.
+  expect repair(parser.parse(source), records.parse("bust = 10"), earlier).writes["half"] == 250
+}
+
+test "a branch that's no longer taken leaves no write, and the store shows through again" {
+  source = `if [wide] { [dart] = 6 } else { [plain] = 1 }  [total] = [dart] + 1`
+  outcome = repaired(source, "wide = 1\ndart = 0", "wide = 0\ndart = 0")
+  expect outcome.writes == records.parse("plain = 1\ntotal = 1")
+  expect outcome.verdicts() == "rerun new rerun"
+  expect outcome.has_dropped(StepId { formula: 1, counters: [] })
+}
+
+test "a step is reused if another branch now feeds it the same number" {
+  source = `if [wide] { ease = 4 } else { ease = 2 + 2 }  [total] = ease`
+  outcome = repaired(source, "wide = 1", "wide = 0")
+  expect outcome.verdicts() == "rerun new reused"
+}
+
+test "a lookup and a write follow their keys elsewhere" {
+  source = `yarn = [yarn]  gauge = [gauge/{yarn}]  [twice] = gauge * 2  [used/{yarn}] = 1`
+  outcome = repaired(source, "yarn = 1\ngauge/1 = 22", "yarn = 2\ngauge/2 = 22")
+  expect outcome.writes == records.parse("twice = 44\nused/2 = 1")
+  expect outcome.verdicts() == "rerun rerun reused rerun"
+}
+
+test "a record that appears or goes away is a change" {
+  source = `if exists [override] { [count] = [override] } else { [count] = 8 }`
+  expect repaired(source, "", "override = 0").writes["count"] == 0
+  expect repaired(source, "override = 0", "").writes["count"] == 8
+}
+
+test "a size keeps its steps when the loop starts elsewhere" {
+  source = `for size in [first] to [last] { [table/{size}] = size * 2 }`
+  outcome = repaired(source, "first = 1\nlast = 3", "first = 2\nlast = 4")
+  expect outcome.verdicts() == "rerun rerun reused reused new"
+  expect outcome.writes == records.parse("table/2 = 4\ntable/3 = 6\ntable/4 = 8")
+}
+
+test "a step that would now fail doesn't matter once its branch is dropped" {
+  source = `if [repeat] > 0 { [repeats] = 96 / [repeat] }`
+  expect repaired(source, "repeat = 8", "repeat = 0").writes.is_empty()
+}
