@@ -1,3 +1,4 @@
+import ./model
 import ./parser
 
 fn fresh(source: Str, stored: Str = "") -> Outcome {
@@ -103,4 +104,55 @@ test "a size keeps its steps when the loop starts elsewhere" {
 test "a step that would now fail doesn't matter once its branch is dropped" {
   source = `if [repeat] > 0 { [repeats] = 96 / [repeat] }`
   expect repaired(source, "repeat = 8", "repeat = 0").writes.is_empty()
+}
+
+// Repairs a random script after random corrections, and checks the writes and every step's verdict
+// against two runs of the model. Returns the kinds of things that it met.
+fn compare_with_model(seed: u64) -> List<Text> {
+  var generator = model.Generator(seed), stored = Records()
+  lines = generator.script()
+  script = parser.parse(model.source(lines))
+  generator.correct(edit stored)
+  before = model.interpret(lines, stored) catch _ {
+    expect run(script, stored) fails Stopped { fault: :missing(_), .. }
+    return []
+  }
+
+  earlier = run(script, stored).steps
+  generator.correct(edit stored)
+  after = model.interpret(lines, stored) catch _ {
+    expect repair(script, stored, earlier) fails Stopped { fault: :missing(_), .. }
+    return ["stopped"]
+  }
+
+  outcome = repair(script, stored, earlier)
+  for key, value in outcome.writes { stored[key] = value }
+  expect stored == after.stored
+
+  expect outcome.steps.map((id, step) => (Int(id.formula), id.counters, step.verdict))
+    == after.seen.map(
+      (id, inputs) => (
+        id.0,
+        id.1,
+        match before.seen.get(id) {
+          some(seen) => if seen == inputs { Verdict.reused } else { :rerun }
+          none => :new
+        },
+      )
+    )
+
+  dropped = earlier.keys().filter(id => outcome.has_dropped(id))
+  expect dropped.map(id => (Int(id.formula), id.counters))
+    == before.seen.keys().filter(id => not after.seen.has(id))
+
+  outcome.steps.map((_, step) => "{step.verdict}") + dropped.map(_ => "dropped")
+}
+
+test "a repair agrees with the model" (seed: u64) { _ = compare_with_model(seed) }
+
+test "the random scripts often reach every kind of result" {
+  met = List.filled_by(1000, seed => compare_with_model(u64(seed)))
+  for kind in ["reused", "rerun", "new", "dropped", "stopped"] {
+    expect met.count(kinds => kinds.has(kind)) >= 30
+  }
 }
