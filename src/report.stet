@@ -1,0 +1,90 @@
+// Describes runs and repairs to the designer, with a line for each step.
+import ./engine { Outcome, Step, StepId, Steps, Stopped, Verdict }
+import ./script { Formula, Script }
+
+// Lists the steps in the order that they ran, then those that were dropped, then the writes.
+pub fn repair(script: Script, earlier: Steps, outcome: Outcome) -> Text {
+  var text = ""
+  for id, step in outcome.steps {
+    text.add("{step.verdict.name.pad_end(7)} {label(script, id)} => {step.value}")
+    if step.verdict is :rerun {
+      text.add(changes(script.formulas[id.formula], earlier[id], step))
+    }
+
+    text.push('\n')
+  }
+
+  for id, step in earlier {
+    if outcome.has_dropped(id) { text.add("dropped {label(script, id)} (was {step.value})\n") }
+  }
+
+  for key, value in outcome.writes { text.add("write   {key} = {value}\n") }
+  text
+}
+
+pub fn totals(earlier: Steps, outcome: Outcome) -> Text {
+  counts = Verdict.all.map(verdict => {
+    "{outcome.steps.count((_, step) => step.verdict == verdict)} {verdict.name}"
+  })
+
+  dropped = earlier.count((id, _) => outcome.has_dropped(id))
+  "{counts.join(", ")}, {dropped} dropped, {outcome.writes.size.with_noun("write", "writes")}"
+}
+
+// Lists the steps with what fed each one. They're numbered from 1.
+pub fn feeds(script: Script, steps: Steps) -> Text {
+  var text = "", number = 0
+  for id, step in steps {
+    number += 1
+    text.add("#{number} {label(script, id)} => {step.value}")
+    for position, feeder in step.feeders {
+      source = if feeder is some(other) { "#{other + 1}" } else { "the store" }
+      text.add("; {input(script.formulas[id.formula], step.inputs, position)} from {source}")
+    }
+
+    if step.under is some(other) { text.add("; under #{other + 1}") }
+    text.push('\n')
+  }
+
+  text
+}
+
+pub fn stopped(script: Script, stop: Stopped) -> Text {
+  reason: Text = match stop.fault {
+    :math(problem) => problem.message
+    :missing(position) => input(script.formulas[stop.id.formula], stop.inputs, position)
+  }
+
+  "{label(script, stop.id)}: {reason}"
+}
+
+fn label(script: Script, id: StepId) -> Text {
+  formula = script.formulas[id.formula]
+  var place = "line {formula.line}"
+  for depth, counter in formula.loops { place.add(", {counter} {id.counters[depth]}") }
+  "{place}: {formula.text}"
+}
+
+// Says what a step gave before, and why it was rerun.
+fn changes(formula: Formula, was: Step, now: Step) -> Text {
+  var text = if was.value == now.value { " (same)" } else { " (was {was.value})" }
+  for position, value in was.inputs {
+    if value == now.inputs[position] { continue }
+    text.add("; {input(formula, now.inputs, position)} (was {number_or_missing(value)})")
+  }
+
+  text
+}
+
+fn input(formula: Formula, values: [Int?], position: Size) -> Text {
+  name: Text = match formula.inputs[position] {
+    :variable(variable) => variable
+    :record(pattern) => "[{engine.filled_key(pattern, values)}]"
+  }
+
+  "{name} is {number_or_missing(values[position])}"
+}
+
+fn number_or_missing(value: Int?) -> Text {
+  if value is some(number) { "{number}" } else { "missing" }
+}
