@@ -56,6 +56,13 @@ pub fn repair(script: Script, stored: Records, earlier: Steps) -> Outcome {
   Outcome { steps: state.steps, writes: state.writes }
 }
 
+// Repairs the earlier run, and applies its writes. If it stops, the records are left alone.
+pub fn commit(script: Script, edit stored: Records, earlier: Steps) -> Outcome {
+  outcome = repair(script, stored, earlier)
+  for key, value in outcome.writes { stored[key] = value }
+  outcome
+}
+
 fn Run.block(edit self, given: Given, place: Place, body: [Statement]) {
   for statement in body { @statement(given, place, statement) }
 }
@@ -85,9 +92,11 @@ fn Run.statement(edit self, given: Given, place: Place, statement: Statement) {
       low = @step(given, place, first).value
       high = @step(given, place, last).value
       @setters[counter] = position
+      var inside = Place { counters: place.counters + [low], under: position + 1 }
       for number in low..=high {
+        inside.counters[place.counters.size] = number
         @variables[counter] = number
-        @block(given, Place { counters: place.counters + [number], under: position + 1 }, body)
+        @block(given, inside, body)
       }
     }
   }

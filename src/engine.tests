@@ -125,8 +125,7 @@ fn compare_with_model(seed: u64) -> List<Text> {
     return ["stopped"]
   }
 
-  outcome = repair(script, stored, earlier)
-  for key, value in outcome.writes { stored[key] = value }
+  outcome = commit(script, edit stored, earlier)
   expect stored == after.stored
 
   expect outcome.steps.map((id, step) => (Int(id.formula), id.counters, step.verdict))

@@ -4,6 +4,7 @@ import error
 import io
 import ./records
 import ./store
+import ./transactions
 
 // Keeps whole numbers in a folder, and repairs calculations on them that have gone stale.
 data Options { folder: cli.File, command: Command }
@@ -11,12 +12,18 @@ data Options { folder: cli.File, command: Command }
 Options is cli.Cli { folder as "STORE", command as "COMMAND" }
 
 type Command =
-  | init                             // make an empty store
+  | init  // make an empty store
   | set(key: RecordKey, value: Int)  // store one record
-  | load(file: cli.File)             // store a file of KEY = NUMBER lines, all or none
-  | remove(key: RecordKey)           // remove one record
-  | get(key: RecordKey)              // print one record's number
-  | list(key: RecordKey?)            // print all the records, or those at or below a key
+  | load(file: cli.File)  // store a file of KEY = NUMBER lines, all or none
+  | remove(key: RecordKey)  // remove one record
+  | get(key: RecordKey)  // print one record's number
+  | list(key: RecordKey?)  // print all the records, or those at or below a key
+  | begin(name: Name, script: cli.File)  // run a script, and keep it open as a transaction
+  | commit(name: Name)  // repair a transaction, store its writes and list its steps
+  | abort(name: Name)  // end a transaction, and store nothing
+  | status  // list the open transactions
+
+type Name = Text where records.is_key_part(it), "must be one word, such as sweater-2"
 
 type RecordKey = Text
   where records.is_key(it), "must be like body/3/bust, with no leading zeros in a number"
@@ -37,6 +44,10 @@ fn run(folder: Path, command: Command) -> Text {
     })
     :get(key) => return "{store.load(folder).records.get(key) else fail no_record(key)}\n"
     :list(key) => return records.listing(store.load(folder).records, key)
+    :begin(name, script) => return transactions.begin(folder, name, io.read_text(script.path()))
+    :commit(name) => return transactions.commit(folder, name)
+    :abort(name) => store.abort_transaction(folder, name)
+    :status => return store.load(folder).open.keys().sorted().map(name => "{name}\n").join("")
   }
 
   ""

@@ -12,12 +12,27 @@ fn refusal(message: Str) -> CommandResult {
   CommandResult { exit_code: 1, stderr: "restitch: {message}\n" }
 }
 
+const sweater = `
+  count = round_up([bust], [repeat])
+  [table/count] = count
+  if count > 110 { [table/darts] = 2 } else { [table/plain] = 1 }
+  `
+
 fn with_store(scene: fn()) {
   scenarios.run(main, autostart: false, () => {
     scenarios.write_file("measurements", "bust = 100\nrepeat = 8\n")
     scenarios.write_file("corrections", "bust = 120\nrepeat = 6\n")
+    scenarios.write_file("sweater", sweater)
+    scenarios.write_file("tally", "[bust] = [bust] + 1")
     expect output("init") == ""
     expect output("load measurements") == ""
+    scene()
+  })
+}
+
+fn with_open_sweater(scene: fn()) {
+  with_store(() => {
+    expect output("begin sweater sweater") == "began sweater: 4 steps\n"
     scene()
   })
 }
@@ -72,18 +87,118 @@ test "a damaged catalog is never read or replaced" (position: u16, bit: u8?) wit
   })
 }
 
+test "a commit repairs the table for a correction that came after it began" with scenarios {
+  with_open_sweater(() => {
+    expect output("list table") == "" and output("status") == "sweater\n"
+    expect output("set bust 115") == ""
+    expect output("commit sweater").lines() == [
+      "rerun   line 1: count = round_up([bust], [repeat]) => 120 (was 104); [bust] is 115 (was 100)",
+      "rerun   line 2: [table/count] = count => 120 (was 104); count is 120 (was 104)",
+      "rerun   line 3: if count > 110 => 1 (was 0); count is 120 (was 104)",
+      "new     line 3: [table/darts] = 2 => 2",
+      "dropped line 3: [table/plain] = 1 (was 1)",
+      "write   table/count = 120",
+      "write   table/darts = 2",
+      "committed sweater: 0 reused, 3 rerun, 1 new, 1 dropped, 2 writes",
+    ]
+    expect output("list table") == "table/count = 120\ntable/darts = 2\n"
+    expect output("status") == "" and scenarios.read_file_bytes("db/transactions/1") is none
+    expect run_command("db commit sweater") == refusal("no transaction called sweater is open")
+  })
+}
+
+test "a record that's changed and changed back reruns nothing" with scenarios {
+  with_open_sweater(() => {
+    expect output("load corrections") == "" and output("load measurements") == ""
+    scenarios.write_file("sweater", "a later edit of the script doesn't matter either")
+    expect output("commit sweater").ends_with(": 4 reused, 0 rerun, 0 new, 0 dropped, 2 writes\n")
+  })
+}
+
+test "a commit that can't be worked out stores nothing, and can be tried again" with scenarios {
+  with_open_sweater(() => {
+    expect output("set repeat 0") == ""
+    expect run_command("db commit sweater") == refusal(
+      "line 1: count = round_up([bust], [repeat]): a pattern repeat has to be at least 1"
+    )
+    expect output("list table") == "" and output("set repeat 4") == ""
+    _ = output("commit sweater")
+    expect output("get table/count") == "100\n"
+  })
+}
+
+test "a transaction that's aborted, or can't begin, leaves nothing" with scenarios {
+  with_open_sweater(() => {
+    expect run_command("db begin sweater tally")
+      == refusal("a transaction called sweater is already open")
+    expect output("abort sweater") == "" and output("remove bust") == ""
+    expect run_command("db abort sweater") == refusal("no transaction called sweater is open")
+    expect run_command("db begin a tally")
+      == refusal("line 1: [bust] = [bust] + 1: [bust] is missing")
+    scenarios.write_file("typo", "count = bust")
+    expect run_command("db begin a typo")
+      == refusal("line 1, column 9: bust may have no value here")
+    expect output("status") == "" and output("list") == "repeat = 8\n"
+  })
+}
+
+test "a damaged transaction can only be aborted" (position: u16, bit: u8?) with scenarios {
+  with_open_sweater(() => {
+    damage("db/transactions/1", position, bit)
+    expect run_command("db commit sweater")
+      == refusal("the store's file transactions/1 is damaged, or was written by a later version")
+    expect output("abort sweater") == "" and output("list table") == ""
+  })
+}
+
 table Concurrent | arguments: Str {
   set            | "db set bust 110"
   load           | "db load corrections"
   remove         | "db remove repeat"
   list           | "db list"
+  begin          | "db begin other sweater"
+  commit         | "db commit sweater"
+  commit_tally   | "db commit tally"
+  abort          | "db abort sweater"
 }
+
+const whole_state: List<Text> = ["db list", "db status"]
 
 test "two commands at once act as if one ran after the other" with scenarios {
   (first, second) = (each(Concurrent.all), each(Concurrent.all))
-  with_store(() => check_concurrent(first.arguments, second.arguments, reads: ["db list"]))
+  with_open_sweater(() => {
+    _ = output("begin tally tally")
+    check_concurrent(first.arguments, second.arguments, reads: whole_state)
+  })
 }
 
 test "whatever fails, a file of corrections is stored whole or not at all" with scenarios {
-  with_store(() => check_all_or_nothing("db load corrections", reads: ["db list"]))
+  with_store(() => check_all_or_nothing("db load corrections", reads: whole_state))
+}
+
+test "whatever fails, a transaction begins whole or not at all" with scenarios {
+  with_store(() => check_all_or_nothing("db begin sweater sweater", reads: whole_state))
+}
+
+test "whatever fails, a commit is stored whole and once, or not at all" with scenarios {
+  (name, file) = each(("sweater", "db/transactions/1"), ("tally", "db/transactions/2"))
+  with_open_sweater(() => {
+    _ = output("begin tally tally")
+    expect output("load corrections") == ""
+
+    // A fault may leave the ended transaction's file. The next test shows that it does no harm.
+    check_all_or_nothing("db commit {name}", reads: whole_state, ignored_files: [file])
+  })
+}
+
+test "an ended transaction's file is never used, and the next change removes it" with scenarios {
+  with_open_sweater(() => {
+    left_over = scenarios.read_file_bytes("db/transactions/1") else panic("it's open")
+    _ = output("commit sweater")
+    scenarios.write_file("db/transactions/1", left_over)
+    expect run_command("db commit sweater") == refusal("no transaction called sweater is open")
+    _ = output("begin sweater tally")
+    expect scenarios.read_file_bytes("db/transactions/1") is none
+    expect output("commit sweater").contains("write   bust = 101")
+  })
 }

@@ -1,15 +1,34 @@
-// The store's folder. Its file `catalog` has every record, and each change replaces that file in
-// one step. So a reader needs no lock, and a crash leaves all of a change or none of it.
+// The store's folder. Its file `catalog` has every record and names the open transactions, and each
+// change replaces that file in one step. So a commit stores its writes and ends its transaction
+// together, and a crash leaves all of that or none of it.
+//
+// An open transaction has a numbered file in transactions/. That's saved before the catalog names
+// it, never changed, and removed after the catalog has stopped naming it.
 import bytes { Bytes }
 import crc
 import file_trees
 import io
+import ./engine { Steps }
 import ./records { Records }
 
-pub data Catalog { records: Records = Map() }
+pub data Catalog {
+  records: Records = Map(),
+  open: Map<Text, Int> = Map(),  // The number of each open transaction's file, by its name.
+  last_number: Int = 0,
+}
+
 Catalog is Bytes { is_saved = true }
 
-pub type StoreError = not_a_store | not_empty | damaged(file: Text)
+// It holds no writes, so there are none that could go stale.
+pub data Transaction { source: Text, steps: Steps }
+Transaction is Bytes { is_saved = true }
+
+pub type StoreError =
+  | not_a_store
+  | not_empty
+  | damaged(file: Text)
+  | not_open(name: Text)
+  | already_open(name: Text)
 
 pub StoreError is Shown {
   fn text(self) -> LogLine {
@@ -17,6 +36,8 @@ pub StoreError is Shown {
       :not_a_store => "that folder isn't a store, so check its name or make one with init"
       :not_empty => "a new store needs an empty folder"
       :damaged(file) => "the store's file {file} is damaged, or was written by a later version"
+      :not_open(name) => "no transaction called {name} is open"
+      :already_open(name) => "a transaction called {name} is already open"
     }
   }
 }
@@ -39,14 +60,63 @@ pub fn load(folder: Path) -> Catalog {
 // Every change goes through here, and waits for those before it. If `apply` fails, nothing is
 // saved.
 pub fn change<R: Owned, E>(folder: Path, apply: fn(edit Catalog) -> R fails E) -> R {
-  _lock = io.lock("{folder}/") catch io.Error { reason: :missing, .. } {
-    fail StoreError.not_a_store
-  }
-
+  _lock = lock(folder)
   var catalog = load(folder)
   answer = apply(edit catalog)
   save_file("{folder}/catalog", catalog)
+
+  // The change is stored by now, so it mustn't be reported as failed. The next one will try again.
+  remove_ended(folder, catalog) catch e { Log.line("restitch: couldn't tidy up: {e}") }
   answer
+}
+
+pub fn open_transaction(folder: Path, name: Str, transaction: Transaction) {
+  change(folder, (edit catalog) => {
+    if catalog.open.has(name) { fail StoreError.already_open(name) }
+    catalog.last_number += 1
+    catalog.open[name] = catalog.last_number
+    io.make_folders("{folder}/transactions")
+    save_file("{folder}/transactions/{catalog.last_number}", transaction)
+  })
+}
+
+// Ends a transaction, in the same change as whatever `apply` does to the records.
+pub fn commit_transaction<R: Owned, E>(
+  folder: Path,
+  name: Str,
+  apply: fn(Transaction, edit Records) -> R fails E,
+) -> R {
+  change(folder, (edit catalog) => {
+    number = catalog.open.swap_remove(name) else fail StoreError.not_open(name)
+    apply(load_transaction(folder, number), edit catalog.records)
+  })
+}
+
+// This doesn't read the transaction's file, so it works even if that's damaged.
+pub fn abort_transaction(folder: Path, name: Str) {
+  change(folder, (edit catalog) => {
+    _ = catalog.open.swap_remove(name) else fail StoreError.not_open(name)
+  })
+}
+
+fn load_transaction(folder: Path, number: Int) -> Transaction {
+  load_file<Transaction>("{folder}/transactions/{number}")
+    else fail StoreError.damaged("transactions/{number}")
+}
+
+// Removes the files of transactions that have ended, or that crashed as they began.
+fn remove_ended(folder: Path, catalog: Catalog) {
+  if not io.exists("{folder}/transactions") { return }
+  needed = Set.of(catalog.open.values())
+  for name in io.list_names("{folder}/transactions") {
+    if name.to_int() is some(number) and not needed.has(number) {
+      io.remove("{folder}/transactions/{number}")
+    }
+  }
+}
+
+fn lock(folder: Path) -> io.Lock {
+  io.lock("{folder}/") catch io.Error { reason: :missing, .. } { fail StoreError.not_a_store }
 }
 
 // A file starts with a checksum, since a flipped bit would otherwise read as another number.
