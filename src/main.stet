@@ -19,6 +19,8 @@ type Command =
   | get(key: RecordKey)  // print one record's number
   | list(key: RecordKey?)  // print all the records, or those at or below a key
   | begin(name: Name, script: cli.File)  // run a script, and keep it open as a transaction
+  | steps(name: Name)  // list a transaction's steps, and what fed each one
+  | preview(name: Name)  // list what a commit would do now, and store nothing
   | commit(name: Name)  // repair a transaction, store its writes and list its steps
   | abort(name: Name)  // end a transaction, and store nothing
   | status  // list the open transactions
@@ -45,6 +47,8 @@ fn run(folder: Path, command: Command) -> Text {
     :get(key) => return "{store.load(folder).records.get(key) else fail no_record(key)}\n"
     :list(key) => return records.listing(store.load(folder).records, key)
     :begin(name, script) => return transactions.begin(folder, name, io.read_text(script.path()))
+    :steps(name) => return transactions.steps(folder, name)
+    :preview(name) => return transactions.preview(folder, name)
     :commit(name) => return transactions.commit(folder, name)
     :abort(name) => store.abort_transaction(folder, name)
     :status => return store.load(folder).open.keys().sorted().map(name => "{name}\n").join("")

@@ -107,6 +107,23 @@ test "a commit repairs the table for a correction that came after it began" with
   })
 }
 
+test "a preview lists what the commit will, and changes nothing" with scenarios {
+  with_open_sweater(() => {
+    _ = output("load corrections")
+    previewed = output("preview sweater")
+    expect output("list table") == ""
+    expect previewed.replace("would commit", "committed") == output("commit sweater")
+    expect run_command("db preview sweater") == refusal("no transaction called sweater is open")
+  })
+}
+
+test "steps shows the run as it was when the transaction began" with scenarios {
+  with_open_sweater(() => {
+    _ = output("load corrections")
+    expect output("steps sweater").lines().last() == "#4 line 3: [table/plain] = 1 => 1; under #3"
+  })
+}
+
 test "a record that's changed and changed back reruns nothing" with scenarios {
   with_open_sweater(() => {
     expect output("load corrections") == "" and output("load measurements") == ""
@@ -170,6 +187,11 @@ test "two commands at once act as if one ran after the other" with scenarios {
     _ = output("begin tally tally")
     check_concurrent(first.arguments, second.arguments, reads: whole_state)
   })
+}
+
+test "a preview beside a change sees the store before it or after it" with scenarios {
+  change = each("db load corrections", "db commit sweater", "db abort sweater")
+  with_open_sweater(() => check_concurrent("db preview sweater", change, reads: whole_state))
 }
 
 test "whatever fails, a file of corrections is stored whole or not at all" with scenarios {

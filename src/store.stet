@@ -99,6 +99,14 @@ pub fn abort_transaction(folder: Path, name: Str) {
   })
 }
 
+// Returns an open transaction, and the records as they are now.
+pub fn inspect_transaction(folder: Path, name: Str) -> (Transaction, Records) {
+  _lock = lock(folder, shared: true)  // Otherwise a commit could remove its file meanwhile.
+  catalog = load(folder)
+  number = catalog.open.get(name) else fail StoreError.not_open(name)
+  (load_transaction(folder, number), catalog.records)
+}
+
 fn load_transaction(folder: Path, number: Int) -> Transaction {
   load_file<Transaction>("{folder}/transactions/{number}")
     else fail StoreError.damaged("transactions/{number}")
@@ -115,8 +123,10 @@ fn remove_ended(folder: Path, catalog: Catalog) {
   }
 }
 
-fn lock(folder: Path) -> io.Lock {
-  io.lock("{folder}/") catch io.Error { reason: :missing, .. } { fail StoreError.not_a_store }
+fn lock(folder: Path, shared: Bool = false) -> io.Lock {
+  io.lock("{folder}/", shared: shared) catch io.Error { reason: :missing, .. } {
+    fail StoreError.not_a_store
+  }
 }
 
 // A file starts with a checksum, since a flipped bit would otherwise read as another number.

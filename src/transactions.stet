@@ -4,6 +4,7 @@ import scan
 import system
 import ./engine { Stopped }
 import ./parser
+import ./records { Records }
 import ./report
 import ./script { Script }
 import ./store { Transaction }
@@ -21,14 +22,30 @@ pub fn begin(folder: Path, name: Str, source: Str) -> Text {
 // The repair holds the store's lock, so the records can't go stale again before it's saved.
 pub fn commit(folder: Path, name: Str) -> Text {
   store.commit_transaction(folder, name, (transaction, edit stored) => {
-    script = parse(transaction.source)
-    outcome = engine.commit(script, edit stored, transaction.steps) catch stop {
-      fail explain(script, stop)
-    }
-
-    totals = report.totals(transaction.steps, outcome)
-    "{report.repair(script, transaction.steps, outcome)}committed {name}: {totals}\n"
+    repair_into(edit stored, transaction, "committed {name}")
   })
+}
+
+// Does what a commit would, to a copy of the records that's never saved.
+pub fn preview(folder: Path, name: Str) -> Text {
+  (transaction, snapshot) = store.inspect_transaction(folder, name)
+  var scratch = copy snapshot
+  repair_into(edit scratch, transaction, "would commit {name}")
+}
+
+pub fn steps(folder: Path, name: Str) -> Text {
+  (transaction, _) = store.inspect_transaction(folder, name)
+  report.feeds(parse(transaction.source), transaction.steps)
+}
+
+fn repair_into(edit stored: Records, transaction: Transaction, heading: Str) -> Text {
+  script = parse(transaction.source)
+  outcome = engine.commit(script, edit stored, transaction.steps) catch stop {
+    fail explain(script, stop)
+  }
+
+  report.repair(script, transaction.steps, outcome)
+    + "{heading}: {report.totals(transaction.steps, outcome)}\n"
 }
 
 fn parse(source: Str) -> Script {
