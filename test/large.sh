@@ -1,0 +1,41 @@
+#!/bin/sh
+# Repairs a table of 100,000 sizes, which is half a million steps, and compares it with what awk
+# works out from the corrected measurements.
+set -eu
+
+sizes=100000
+cat > script <<'END'
+for size in 1 to [sizes] {
+  stitches = round_up([bust/{size}] * 22 / 100, 8)
+  [table/{size}/cast_on] = stitches
+  if stitches > 256 { [table/{size}/dart] = stitches / 20 } else { [table/{size}/plain] = 1 }
+  half = stitches / 2
+}
+END
+awk -v n=$sizes 'BEGIN {
+  print "sizes = " n
+  for (size = 1; size <= n; size++) print "bust/" size " = " 800 + size % 600
+}' > measurements
+awk -v n=$sizes 'BEGIN {
+  for (size = 100; size <= n; size += 100) print "bust/" size " = " 800 + (size + 301) % 600
+}' > corrections
+
+"$PROGRAM" db init
+"$PROGRAM" db load measurements
+"$PROGRAM" db begin sweater script
+"$PROGRAM" db load corrections
+[ "$("$PROGRAM" db steps sweater | wc -l)" -eq $((sizes * 5 + 2)) ]
+"$PROGRAM" db commit sweater > report
+
+"$PROGRAM" db list bust | awk '{
+  split($1, key, "/")
+  stitches = int((int($3 * 22 / 100) + 7) / 8) * 8
+  print "table/" key[2] "/cast_on = " stitches
+  if (stitches > 256) print "table/" key[2] "/dart = " int(stitches / 20)
+  else print "table/" key[2] "/plain = 1"
+}' > expected
+"$PROGRAM" db list table | cmp expected -
+
+# Only the corrected sizes, which end in 00, had anything worked out again.
+[ "$(grep -c '^rerun   line 2,' report)" -eq $((sizes / 100)) ]
+[ "$(grep -E '^(rerun|new|dropped) ' report | grep -cvE 'size [0-9]+00:')" -eq 0 ]
