@@ -3,6 +3,7 @@
 // A repair follows the script as a fresh run would, but takes a step's number from the earlier run
 // whenever its inputs are the same. Inputs are compared by value, so a change stops spreading at a
 // step that rounds it away. Nothing else is carried over, and least of all the earlier writes.
+import ./fresh
 import ./records { Records }
 import ./script { Expr, Fault, Input, KeyPattern, Script, Statement, evaluate, key_of }
 
@@ -23,6 +24,16 @@ pub data Step {
 
 // These are in the order that they ran.
 pub type Steps = Map<StepId, Step>
+
+// Each step has the number that its formula gives for its recorded inputs, however stale those are.
+pub spec fn are_sound(script: Script, steps: Steps) -> Bool {
+  every id, step in steps { is_sound(script, id.formula, step) }
+}
+
+spec fn is_sound(script: Script, position: Int, step: Step) -> Bool {
+  script.formulas.get(position) is some(formula)
+    and fresh.value_of(formula.expr, step.inputs) == step.value
+}
 
 pub data Outcome { steps: Steps, writes: Records }
 
@@ -47,27 +58,70 @@ type Run {
   writers: Map<Text, Size> = Map(),  // The step that last wrote each key.
 }
 
-pub fn run(script: Script, stored: Records) -> Outcome { repair(script, stored, Steps()) }
+pub fn run(script: Script, stored: Records) -> Outcome {
+  claim if succeeds { are_sound(script, result.steps) }
+
+  repair(script, stored, Steps())
+}
 
 // `earlier` has the steps of a run of the same script, on any records.
 pub fn repair(script: Script, stored: Records, earlier: Steps) -> Outcome {
+  // It writes what a fresh run would, and only stops if a fresh run would.
+  claim if are_sound(script, earlier) {
+    match fresh.run(script, stored) {
+      some(end) => succeeds and identical(SpecMap.of(result.writes), end.writes)
+      none => fails
+    }
+  }
+
+  claim if are_sound(script, earlier) and succeeds { are_sound(script, result.steps) }
+
   var state = Run {}
   state.block(Given { script, stored, earlier }, Place {}, script.body)
   Outcome { steps: state.steps, writes: state.writes }
 }
 
-// Repairs the earlier run, and applies its writes. If it stops, the records are left alone.
+// Repairs the earlier run, and applies its writes.
 pub fn commit(script: Script, edit stored: Records, earlier: Steps) -> Outcome {
+  // The records get a fresh run's writes, and no other record is added, changed or removed.
+  claim if are_sound(script, earlier) {
+    match fresh.run(script, old stored) {
+      some(end) => succeeds and every key: Text {
+        stored.get(key) == (end.writes.get(key) else (old stored).get(key))
+      }
+      none => fails
+    }
+  }
+
+  claim if fails { identical(stored, old stored) }
+
   outcome = repair(script, stored, earlier)
   for key, value in outcome.writes { stored[key] = value }
   outcome
 }
 
 fn Run.block(edit self, given: Given, place: Place, body: [Statement]) {
-  for statement in body { @statement(given, place, statement) }
+  spec end = fresh.after_block(given.script, given.stored, body, 0, old @state())
+  claim if old @is_sound(given) {
+    if succeeds { @is_at(given, end) } else { end is none }
+  }
+
+  for at, statement in body {
+    invariant if old @is_sound(given) {
+      @is_sound(given)
+        and identical(fresh.after_block(given.script, given.stored, body, at, @state()), end)
+    }
+
+    @statement(given, place, statement)
+  }
 }
 
 fn Run.statement(edit self, given: Given, place: Place, statement: Statement) {
+  spec end = fresh.after_statement(given.script, given.stored, statement, old @state())
+  claim if old @is_sound(given) {
+    if succeeds { @is_at(given, end) } else { end is none }
+  }
+
   position = @steps.size
   match statement {
     :assign(variable, formula) => {
@@ -92,17 +146,72 @@ fn Run.statement(edit self, given: Given, place: Place, statement: Statement) {
       low = @step(given, place, first).value
       high = @step(given, place, last).value
       @setters[counter] = position
-      var inside = Place { counters: place.counters + [low], under: position + 1 }
-      for number in low..=high {
-        inside.counters[place.counters.size] = number
-        @variables[counter] = number
-        @block(given, inside, body)
-      }
+      @repeat(given, Place { ..place, under: position + 1 }, counter, body, low, high)
     }
   }
 }
 
+fn Run.repeat(
+  edit self,
+  given: Given,
+  place: Place,
+  counter: Text,
+  body: [Statement],
+  low: Int,
+  high: Int,
+) {
+  spec end = fresh.after_loop(given.script, given.stored, counter, body, low, high, old @state())
+  claim if old @is_sound(given) {
+    if succeeds { @is_at(given, end) } else { end is none }
+  }
+
+  if low > high { return }
+  var inside = Place { ..place, counters: place.counters + [low] }, number = low
+  loop {
+    invariant number <= high
+    invariant if old @is_sound(given) {
+      @is_sound(given)
+        and identical(
+          fresh.after_loop(given.script, given.stored, counter, body, number, high, @state()),
+          end,
+        )
+    }
+
+    inside.counters[place.counters.size] = number
+    spec before = @state()
+    @variables[counter] = number
+    prove identical(@state(), fresh.State {
+      ..before,
+      variables: before.variables.with_entry(counter, number),
+    })
+
+    prove if fresh.after_block(given.script, given.stored, body, 0, @state()) is none {
+      fresh.after_loop(given.script, given.stored, counter, body, number, high, before) is none
+    }
+
+    @block(given, inside, body)
+    if number == high { return }
+    number += 1
+  }
+}
+
 fn Run.step(edit self, given: Given, place: Place, formula: Size) -> Step {
+  spec value_if_fresh = fresh.result_of(given.script, given.stored, formula, old @state())
+  claim if old @is_sound(given) {
+    if succeeds {
+      value_if_fresh == result.value and @is_sound(given)
+    } else {
+      value_if_fresh is none
+    }
+  }
+
+  claim if succeeds {
+    given.script.formulas.get(formula) is some(found)
+      and result.inputs == fresh.values_of(found.inputs, given.stored, old @state())
+  }
+
+  claim identical(@variables, old @variables) and identical(@writes, old @writes)
+
   id = StepId { formula, counters: place.counters }
   (inputs, feeders) = @gather(given.stored, given.script.formulas[formula].inputs)
   expr = given.script.formulas[formula].expr
@@ -125,8 +234,12 @@ fn reuse_or_evaluate(earlier: read Step?, expr: Expr, inputs: [Int?]) -> (Int, V
 
 // Finds each input's number, and the step that gave it. A run sees its own writes.
 fn Run.gather(self, stored: Records, inputs: [Input]) -> (List<Int?>, List<Size?>) {
+  claim result.0 == fresh.values_of(inputs, stored, @state())
+
   var values = List<Int?>(), feeders = List<Size?>()
-  for input in inputs {
+  for at, input in inputs {
+    invariant values == fresh.values_of(inputs[..at], stored, @state())
+
     match input {
       :variable(name) => {
         values.push(@variables.get(name))
@@ -145,4 +258,18 @@ fn Run.gather(self, stored: Records, inputs: [Input]) -> (List<Int?>, List<Size?
 
 pub fn filled_key(pattern: KeyPattern, values: [Int?]) -> Text {
   key_of(pattern, values) else panic("the parser only accepts variables that have a value")
+}
+
+// The rest is only for the proofs.
+
+spec fn Run.state(self) -> fresh.State {
+  fresh.State { variables: SpecMap.of(@variables), writes: SpecMap.of(@writes) }
+}
+
+spec fn Run.is_sound(self, given: Given) -> Bool {
+  are_sound(given.script, given.earlier) and are_sound(given.script, @steps)
+}
+
+spec fn Run.is_at(self, given: Given, end: fresh.State?) -> Bool {
+  @is_sound(given) and identical(end, some(@state()))
 }

@@ -1,5 +1,6 @@
 // A parsed script. Each of its steps works out one formula.
 import ./arithmetic { MathError, Operator }
+import ./fresh
 
 // A key such as body/{size}/bust, in which a hole stands for an earlier input's number.
 pub type KeyPattern = List<KeyPart>
@@ -53,6 +54,12 @@ pub type Fault = math(MathError) | missing(position: Size)
 
 // `values` has a number for each input, or none for a record that doesn't exist.
 pub fn evaluate(expr: Expr, values: [Int?]) -> Int fails Fault {
+  claim if succeeds {
+    fresh.value_of(expr, values) == result
+  } else {
+    fresh.value_of(expr, values) is none
+  }
+
   match expr {
     :number(number) => number
     :input(position) => values[position] else fail Fault.missing(position)
