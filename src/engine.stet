@@ -35,6 +35,18 @@ spec fn is_sound(script: Script, position: Int, step: Step) -> Bool {
     and fresh.value_of(formula.expr, step.inputs) == step.value
 }
 
+// Whether the earlier run has this step, with these very inputs.
+spec fn is_unchanged(earlier: Steps, id: StepId, inputs: [Int?]) -> Bool {
+  earlier.get(id) is some(step) and step.inputs == inputs
+}
+
+spec fn have_true_verdicts(earlier: Steps, steps: Steps) -> Bool {
+  every id, step in steps {
+    (step.verdict is :reused) == is_unchanged(earlier, id, step.inputs)
+      and (step.verdict is :new) == (not earlier.has(id))
+  }
+}
+
 pub data Outcome { steps: Steps, writes: Records }
 
 // Whether a step of the earlier run has no place in this one.
@@ -74,7 +86,12 @@ pub fn repair(script: Script, stored: Records, earlier: Steps) -> Outcome {
     }
   }
 
-  claim if are_sound(script, earlier) and succeeds { are_sound(script, result.steps) }
+  claim if are_sound(script, earlier) and succeeds {
+    are_sound(script, result.steps) and have_true_verdicts(earlier, result.steps)
+  }
+
+  // Only `Run.step` calculates, and it claims never to do so for unchanged inputs.
+  claim never uses evaluate except [Run.step]
 
   var state = Run {}
   state.block(Given { script, stored, earlier }, Place {}, script.body)
@@ -196,6 +213,11 @@ fn Run.repeat(
 }
 
 fn Run.step(edit self, given: Given, place: Place, formula: Size) -> Step {
+  // A step whose inputs are unchanged is never recalculated.
+  claim before evaluate(_, values) {
+    not is_unchanged(given.earlier, StepId { formula, counters: place.counters }, values)
+  }
+
   spec value_if_fresh = fresh.result_of(given.script, given.stored, formula, old @state())
   claim if old @is_sound(given) {
     if succeeds {
@@ -267,7 +289,9 @@ spec fn Run.state(self) -> fresh.State {
 }
 
 spec fn Run.is_sound(self, given: Given) -> Bool {
-  are_sound(given.script, given.earlier) and are_sound(given.script, @steps)
+  are_sound(given.script, given.earlier)
+    and are_sound(given.script, @steps)
+    and have_true_verdicts(given.earlier, @steps)
 }
 
 spec fn Run.is_at(self, given: Given, end: fresh.State?) -> Bool {
