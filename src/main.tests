@@ -194,6 +194,10 @@ test "a preview beside a change sees the store before it or after it" with scena
   with_open_sweater(() => check_concurrent("db preview sweater", change, reads: whole_state))
 }
 
+test "whatever fails, init can be run again" with scenarios {
+  scenarios.run(main, autostart: false, () => check_all_or_nothing("db init", reads: whole_state))
+}
+
 test "whatever fails, a file of corrections is stored whole or not at all" with scenarios {
   with_store(() => check_all_or_nothing("db load corrections", reads: whole_state))
 }

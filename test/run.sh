@@ -11,3 +11,29 @@ for size in $(seq 20); do
 done
 wait
 "$PROGRAM" db list | diff expected -
+
+# Twenty transactions read the same tally, and commit at once while the tester goes on correcting.
+# Each has to be repaired for those before it, and no correction may be undone.
+echo '[tally] = [tally] + 1' > script
+"$PROGRAM" db set tally 0
+for n in $(seq 20); do "$PROGRAM" db begin "add-$n" script > /dev/null; done
+for n in $(seq 20); do
+  "$PROGRAM" db commit "add-$n" > "report-$n" &
+  "$PROGRAM" db set "body/$n" "-$n" &
+done
+wait
+[ "$("$PROGRAM" db get tally)" -eq 20 ]
+[ "$(cat report-* | grep -c '^reused')" -eq 1 ]
+sed 's/= /= -/' expected > corrected
+"$PROGRAM" db list body | diff corrected -
+[ -z "$(ls db/transactions)" ]
+
+# A commit whose list can't be printed is still stored, and its exit code says so.
+if [ -w /dev/full ]; then
+  "$PROGRAM" db begin last script > /dev/null
+  code=0
+  "$PROGRAM" db commit last > /dev/full 2> message || code=$?
+  [ "$code" -eq 3 ]
+  grep -q 'was carried out' message
+  [ "$("$PROGRAM" db get tally)" -eq 21 ]
+fi
