@@ -4,6 +4,7 @@
 - **Is a step that runs for the first time at commit "rerun"?** The spec names three kinds of step. One in a branch that is taken only now has nothing to rerun, so it's listed as a fourth kind, `new`.
 - **What if a fresh run at commit time would fail,** as on a missing record or a division by zero? The commit fails too and stores nothing. The transaction stays open, so it can be committed once the record is corrected.
 - **What if the tester changes a record that the transaction writes but never reads?** The commit overwrites it, as a fresh run would.
+- **Does a new size table replace all of an old one?** No. A commit only touches the records that it writes, so a row from an earlier commit stays. A script that's committed more than once should write each row in both branches, as the demo does, and the rows of a size that's gone need `remove`.
 
 ## Rules that must always hold
 1. A commit writes exactly the whole numbers that a fresh run at that moment would write.
@@ -13,3 +14,14 @@
 5. A correction that was acknowledged is never lost, even if it's made during a commit.
 6. The list of steps tells the truth: each step is in it once, under what really happened to it.
 7. A stitch count is never silently wrong: rounding lands on a whole repeat, and a number that's too large or a file that's damaged is an error.
+
+## Other rules
+- A transaction keeps the script as it was at `begin`. Editing the file later has no effect on it.
+- If the script fails at `begin`, no transaction is opened.
+- A preview or a failed commit saves nothing, so the next one is again compared with the run at `begin`.
+- A commit holds the store's lock while it repairs, so other changes wait for it. `begin` only locks to save, and `get`, `list` and `status` never wait.
+- If a crash or a disk error interrupts a commit, `status` says whether it was stored. The list of steps is printed once, and isn't kept.
+- A damaged file is reported and never overwritten. A transaction whose file is damaged can still be aborted.
+- `init` refuses a folder that has anything in it.
+- If a file for `load` has a key twice, the later line wins.
+- Blocks and parentheses nest at most 1,000 deep. A loop has no limit, so an absurd bound runs until it's interrupted or memory runs out, and stores nothing.

@@ -8,5 +8,7 @@ for size in 1 to [sizes] {
   [table/{size}/cast_on] = stitches
   if stitches > 256 {
     [table/{size}/dart] = round_up(stitches / 20, 2)
+  } else {
+    [table/{size}/dart] = 0
   }
 }
