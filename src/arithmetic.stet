@@ -27,16 +27,11 @@ pub table MathError | message: Str {
 // A comparison gives 1 if it holds, and 0 if it doesn't.
 pub fn apply(operator: Operator, a: Int, b: Int) -> Int {
   claim never panics
-  claim if operator is :add {
-    if fits(a + b) { succeeds and result == a + b } else { fails }
-  }
 
-  claim if operator is :subtract {
-    if fits(a - b) { succeeds and result == a - b } else { fails }
-  }
-
-  claim if operator is :multiply {
-    if fits(a * b) { succeeds and result == a * b } else { fails }
+  // It gives the right answer, and only fails if 64 bits hold none.
+  claim if succeeds { is_answer(operator, a, b, result) }
+  claim if fails {
+    every number: Int { not (fits(number) and is_answer(operator, a, b, number)) }
   }
 
   match operator {
@@ -61,30 +56,40 @@ pub fn apply(operator: Operator, a: Int, b: Int) -> Int {
   }
 }
 
-spec fn fits(number: Int) -> Bool { Int.min_value() <= number <= Int.max_value() }
-
-// A count can be rounded unless it's within one repeat of what 64 bits hold.
-spec fn can_round(count: Int, repeat: Int) -> Bool {
-  repeat > 0 and fits(count - repeat) and fits(count + repeat)
+// What each operator means, in numbers that have no limit.
+spec fn is_answer(operator: Operator, a: Int, b: Int, number: Int) -> Bool {
+  match operator {
+    :add => number == a + b
+    :subtract => number == a - b
+    :multiply => number == a * b
+    :divide => can_remain(a - number * b, b)
+    :remainder => can_remain(number, b) and (a - number) % b == 0
+    :min => number == if a < b { a } else { b }
+    :max => number == if a < b { b } else { a }
+    :round_down => is_whole_repeats(number, b) and a - b < number <= a
+    :round_up => is_whole_repeats(number, b) and a <= number < a + b
+    :round_nearest => is_whole_repeats(number, b) and -b < 2 * (number - a) <= b
+    :equal => number == Int(a == b)
+    :unequal => number == Int(a != b)
+    :less => number == Int(a < b)
+    :at_most => number == Int(a <= b)
+    :greater => number == Int(a > b)
+    :at_least => number == Int(a >= b)
+  }
 }
 
+// A division that rounds down leaves less than one divisor, with the divisor's sign.
+spec fn can_remain(rest: Int, divisor: Int) -> Bool { 0 <= rest < divisor or divisor < rest <= 0 }
+
+spec fn is_whole_repeats(count: Int, repeat: Int) -> Bool { repeat > 0 and count % repeat == 0 }
+
+spec fn fits(number: Int) -> Bool { Int.min_value() <= number <= Int.max_value() }
+
 fn round_down(count: Int, repeat: Int) -> Int {
-  claim if succeeds {
-    repeat > 0 and result % repeat == 0 and count - repeat < result <= count
-  }
-
-  claim if can_round(count, repeat) { succeeds }
-
   count.checked_sub(left_over(count, repeat)) else fail MathError.too_large
 }
 
 fn round_up(count: Int, repeat: Int) -> Int {
-  claim if succeeds {
-    repeat > 0 and result % repeat == 0 and count <= result < count + repeat
-  }
-
-  claim if can_round(count, repeat) { succeeds }
-
   extra = left_over(count, repeat)
   if extra == 0 {
     count
@@ -95,12 +100,6 @@ fn round_up(count: Int, repeat: Int) -> Int {
 
 // A tie goes up, since a sweater that's a little loose can still be worn.
 fn round_nearest(count: Int, repeat: Int) -> Int {
-  claim if succeeds {
-    repeat > 0 and result % repeat == 0 and -repeat < 2 * (result - count) <= repeat
-  }
-
-  claim if can_round(count, repeat) { succeeds }
-
   extra = left_over(count, repeat)
   if extra < repeat - extra { round_down(count, repeat) } else { round_up(count, repeat) }
 }
