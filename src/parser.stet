@@ -2,7 +2,9 @@
 import scan
 import ./arithmetic { Operator }
 import ./records
-import ./script { Expr, Formula, Input, KeyPart, KeyPattern, Script, Statement }
+import ./script {
+  Expr, Formula, Input, KeyPart, KeyPattern, Script, Statement, are_numbered, formula_count,
+}
 
 const name_bytes = ascii_set_where(c => c is 'a'..='z' | 'A'..='Z' | '0'..='9' | '_')
 const keywords: List<Text> = ["and", "or", "not", "exists", "if", "else", "for", "in", "to"]
@@ -38,8 +40,16 @@ type Parser {
 }
 
 pub fn parse(source: Str) -> Script {
+  // Saved steps find their formulas by position, so every build has to number them this way.
+  claim if succeeds { result.is_numbered() }
+
   var parser = Parser.new(source.trim_prefix("\u{feff}")), body = List<Statement>()
-  while parser.scanner.skip_to_token() is not none { body.push(parser.statement()) }
+  while parser.scanner.skip_to_token() is not none {
+    invariant parser.has_numbered_all(body, 0)
+
+    body.push(parser.statement())
+  }
+
   Script { formulas: parser.formulas, body }
 }
 
@@ -52,6 +62,7 @@ fn Parser.new(source: Str) -> Parser {
 
 fn Parser.statement(edit self) -> Statement {
   max_depth 1000
+  claim if succeeds { @has_numbered(result, old @formulas.size) }
 
   start = @token_start()
   if @eat_keyword("if") { return @branch(start) }
@@ -74,9 +85,13 @@ fn Parser.statement(edit self) -> Statement {
 }
 
 fn Parser.block(edit self) -> List<Statement> {
+  claim if succeeds { @has_numbered_all(result, old @formulas.size) }
+
   @scanner.expect_token(`{`)
   var body = List<Statement>()
   while not @scanner.eat_token("}") {
+    invariant @has_numbered_all(body, old @formulas.size)
+
     if @scanner.is_at_end() { fail @scanner.error("expected a closing brace") }
     body.push(@statement())
   }
@@ -87,6 +102,8 @@ fn Parser.block(edit self) -> List<Statement> {
 // A variable has a value after an `if` only if both ways give it one. Otherwise one size could
 // pick up what the size before it left behind.
 fn Parser.branch(edit self, start: Size) -> Statement {
+  claim if succeeds { @has_numbered(result, old @formulas.size) }
+
   condition = @formula(start)
   assigned_before = copy @assigned
   chosen = @block()
@@ -97,12 +114,16 @@ fn Parser.branch(edit self, start: Size) -> Statement {
 }
 
 fn Parser.else_block(edit self) -> List<Statement> {
+  claim if succeeds { @has_numbered_all(result, old @formulas.size) }
+
   if not @eat_keyword("else") { return [] }
   var ahead = copy @scanner
   if ahead.eat_keyword("if", name_bytes) { [@statement()] } else { @block() }
 }
 
 fn Parser.repeat(edit self, start: Size) -> Statement {
+  claim if succeeds { @has_numbered(result, old @formulas.size) }
+
   counter = @name("a name")
   if @assigned.has(counter) { fail @scanner.error_at(start, "{counter} is already in use") }
   @expect_keyword("in")
@@ -123,6 +144,10 @@ fn Parser.repeat(edit self, start: Size) -> Statement {
 
 // Reads an expression, which ends a formula that began at `start`, and returns its position.
 fn Parser.formula(edit self, start: Size) -> Size {
+  claim if succeeds {
+    result == old @formulas.size and @formulas.size == result + 1
+  }
+
   expr = @disjunction()
   text = on_one_line(@scanner.text_since(start))
   inputs = replace(edit @inputs, [])
@@ -277,4 +302,15 @@ fn Parser.eat_operator(edit self, operators: [(Text, Operator)]) -> Operator? {
   }
 
   none
+}
+
+// The rest is only for the proofs.
+
+// Whether the statement names just the formulas that were read from `from` on, in order.
+spec fn Parser.has_numbered(self, statement: Statement, from: Int) -> Bool {
+  statement.is_numbered(from) and @formulas.size == from + statement.formula_count()
+}
+
+spec fn Parser.has_numbered_all(self, body: [Statement], from: Int) -> Bool {
+  are_numbered(body, from) and @formulas.size == from + formula_count(body)
 }

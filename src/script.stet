@@ -50,6 +50,45 @@ pub type Statement =
 // The formulas are in the order of the text. Saved steps rely on that to find theirs again.
 pub data Script { formulas: List<Formula>, body: List<Statement> }
 
+// Whether the statements name each formula once, in the order of the text.
+pub spec fn Script.is_numbered(self) -> Bool {
+  are_numbered(@body, 0) and formula_count(@body) == @formulas.size
+}
+
+pub spec fn are_numbered(body: [Statement], from: Int) -> Bool {
+  every at in 0..body.size { body[at].is_numbered(from + formula_count(body[..at])) }
+}
+
+pub spec fn Statement.is_numbered(self, from: Int) -> Bool {
+  match self {
+    :assign(_, formula) | :write(_, formula) => formula == from
+    :branch(condition, chosen, otherwise) => {
+      condition == from
+        and are_numbered(chosen, from + 1)
+        and are_numbered(otherwise, from + 1 + formula_count(chosen))
+    }
+    :repeat(_, first, last, body) => {
+      first == from and last == from + 1 and are_numbered(body, from + 2)
+    }
+  }
+}
+
+pub spec fn formula_count(body: [Statement]) -> Int {
+  claim result >= 0
+
+  body.sum(statement => statement.formula_count())
+}
+
+pub spec fn Statement.formula_count(self) -> Int {
+  claim result > 0
+
+  match self {
+    :assign(_, _) | :write(_, _) => 1
+    :branch(_, chosen, otherwise) => 1 + formula_count(chosen) + formula_count(otherwise)
+    :repeat(_, _, _, body) => 2 + formula_count(body)
+  }
+}
+
 pub type Fault = math(MathError) | missing(position: Size)
 
 // `values` has a number for each input, or none for a record that doesn't exist.
