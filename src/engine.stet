@@ -35,6 +35,20 @@ spec fn is_sound(script: Script, position: Int, step: Step) -> Bool {
     and fresh.value_of(formula.expr, step.inputs) == step.value
 }
 
+// Whether `steps` has just the steps that were taken, in order, with their inputs and numbers.
+spec fn are_recorded(taken: [fresh.Step], steps: Steps) -> Bool {
+  entries = steps.entry_list()
+  entries.size == taken.size and every at in 0..taken.size {
+    is_id_of(entries[at].key, taken[at])
+      and entries[at].value.inputs == taken[at].inputs
+      and entries[at].value.value == taken[at].value
+  }
+}
+
+spec fn is_id_of(id: StepId, step: fresh.Step) -> Bool {
+  id.formula == step.formula and id.counters == step.counters
+}
+
 // Whether the earlier run has this step, with these very inputs.
 spec fn is_unchanged(earlier: Steps, id: StepId, inputs: [Int?]) -> Bool {
   earlier.get(id) is some(step) and step.inputs == inputs
@@ -68,6 +82,7 @@ type Run {
   steps: Steps = Map(),
   setters: Map<Text, Size> = Map(),  // The step that last set each variable.
   writers: Map<Text, Size> = Map(),  // The step that last wrote each key.
+  taken: ProofOnly<List<fresh.Step>> = proof_only([]),
 }
 
 pub fn run(script: Script, stored: Records) -> Outcome {
@@ -81,7 +96,9 @@ pub fn repair(script: Script, stored: Records, earlier: Steps) -> Outcome {
   // It writes what a fresh run would, and only stops if a fresh run would.
   claim if are_sound(script, earlier) {
     match fresh.run(script, stored) {
-      some(end) => succeeds and identical(SpecMap.of(result.writes), end.writes)
+      some(end) => succeeds
+        and identical(SpecMap.of(result.writes), end.writes)
+        and if fresh.are_distinct(end.steps) { are_recorded(end.steps, result.steps) }
       none => fails
     }
   }
@@ -118,7 +135,7 @@ pub fn commit(script: Script, edit stored: Records, earlier: Steps) -> Outcome {
 }
 
 fn Run.block(edit self, given: Given, place: Place, body: [Statement]) {
-  spec end = fresh.after_block(given.script, given.stored, body, 0, old @state())
+  spec end = fresh.after_block(given.script, given.stored, place.counters, body, 0, old @state())
   claim if old @is_sound(given) {
     if succeeds { @is_at(given, end) } else { end is none }
   }
@@ -126,7 +143,10 @@ fn Run.block(edit self, given: Given, place: Place, body: [Statement]) {
   for at, statement in body {
     invariant if old @is_sound(given) {
       @is_sound(given)
-        and identical(fresh.after_block(given.script, given.stored, body, at, @state()), end)
+        and identical(
+          fresh.after_block(given.script, given.stored, place.counters, body, at, @state()),
+          end,
+        )
     }
 
     @statement(given, place, statement)
@@ -134,7 +154,8 @@ fn Run.block(edit self, given: Given, place: Place, body: [Statement]) {
 }
 
 fn Run.statement(edit self, given: Given, place: Place, statement: Statement) {
-  spec end = fresh.after_statement(given.script, given.stored, statement, old @state())
+  spec end =
+    fresh.after_statement(given.script, given.stored, place.counters, statement, old @state())
   claim if old @is_sound(given) {
     if succeeds { @is_at(given, end) } else { end is none }
   }
@@ -177,7 +198,16 @@ fn Run.repeat(
   low: Int,
   high: Int,
 ) {
-  spec end = fresh.after_loop(given.script, given.stored, counter, body, low, high, old @state())
+  spec end = fresh.after_loop(
+    given.script,
+    given.stored,
+    place.counters,
+    counter,
+    body,
+    low,
+    high,
+    old @state(),
+  )
   claim if old @is_sound(given) {
     if succeeds { @is_at(given, end) } else { end is none }
   }
@@ -186,15 +216,27 @@ fn Run.repeat(
   var inside = Place { ..place, counters: place.counters + [low] }, number = low
   loop {
     invariant number <= high
+    invariant inside.counters.size == place.counters.size + 1
+      and place.counters.is_prefix_of(inside.counters)
     invariant if old @is_sound(given) {
       @is_sound(given)
         and identical(
-          fresh.after_loop(given.script, given.stored, counter, body, number, high, @state()),
+          fresh.after_loop(
+            given.script,
+            given.stored,
+            place.counters,
+            counter,
+            body,
+            number,
+            high,
+            @state(),
+          ),
           end,
         )
     }
 
     inside.counters[place.counters.size] = number
+    prove inside.counters == place.counters + [number]
     spec before = @state()
     @variables[counter] = number
     prove identical(@state(), fresh.State {
@@ -202,8 +244,11 @@ fn Run.repeat(
       variables: before.variables.with_entry(counter, number),
     })
 
-    prove if fresh.after_block(given.script, given.stored, body, 0, @state()) is none {
-      fresh.after_loop(given.script, given.stored, counter, body, number, high, before) is none
+    prove if fresh.after_block(given.script, given.stored, inside.counters, body, 0, @state())
+        is none {
+      fresh.after_loop(
+        given.script, given.stored, place.counters, counter, body, number, high, before,
+      ) is none
     }
 
     @block(given, inside, body)
@@ -218,21 +263,16 @@ fn Run.step(edit self, given: Given, place: Place, formula: Size) -> Step {
     not is_unchanged(given.earlier, StepId { formula, counters: place.counters }, values)
   }
 
-  spec value_if_fresh = fresh.result_of(given.script, given.stored, formula, old @state())
+  spec if_fresh = fresh.step_of(given.script, given.stored, place.counters, formula, old @state())
   claim if old @is_sound(given) {
-    if succeeds {
-      value_if_fresh == result.value and @is_sound(given)
-    } else {
-      value_if_fresh is none
+    match if_fresh {
+      some(same) => succeeds
+        and result.inputs == same.inputs
+        and result.value == same.value
+        and @is_at(given, (old @state()).with_step(same))
+      none => fails
     }
   }
-
-  claim if succeeds {
-    given.script.formulas.get(formula) is some(found)
-      and result.inputs == fresh.values_of(found.inputs, given.stored, old @state())
-  }
-
-  claim identical(@variables, old @variables) and identical(@writes, old @writes)
 
   id = StepId { formula, counters: place.counters }
   (inputs, feeders) = @gather(given.stored, given.script.formulas[formula].inputs)
@@ -241,6 +281,7 @@ fn Run.step(edit self, given: Given, place: Place, formula: Size) -> Step {
     fail Stopped { id, inputs, fault }
   }
 
+  @taken = proof_only(@taken + [fresh.Step { formula, counters: place.counters, inputs, value }])
   step = Step { inputs, feeders, under: place.under, value, verdict }
   @steps[id] = step
   step
@@ -285,13 +326,14 @@ pub fn filled_key(pattern: KeyPattern, values: [Int?]) -> Text {
 // The rest is only for the proofs.
 
 spec fn Run.state(self) -> fresh.State {
-  fresh.State { variables: SpecMap.of(@variables), writes: SpecMap.of(@writes) }
+  fresh.State { variables: SpecMap.of(@variables), writes: SpecMap.of(@writes), steps: @taken }
 }
 
 spec fn Run.is_sound(self, given: Given) -> Bool {
   are_sound(given.script, given.earlier)
     and are_sound(given.script, @steps)
     and have_true_verdicts(given.earlier, @steps)
+    and if fresh.are_distinct(@taken) { are_recorded(@taken, @steps) }
 }
 
 spec fn Run.is_at(self, given: Given, end: fresh.State?) -> Bool {

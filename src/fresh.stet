@@ -1,54 +1,66 @@
-// What a fresh run of a script writes. This is the definition that the engine is proved against, so
-// it knows nothing of steps or of reuse, and is never built. A result is none if the run fails.
+// What a fresh run of a script writes, and the steps that it takes. This is the definition that the
+// engine is proved against, so it knows nothing of reuse, and is never built. A result is none if
+// the run fails.
 import ./arithmetic
 import ./records { Records }
 import ./script { Expr, Input, Script, Statement, key_of }
 
-pub spec data State { variables: SpecMap<Text, Int>, writes: SpecMap<Text, Int> }
+// One formula, worked out for one value of each loop's counter.
+pub spec data Step { formula: Int, counters: List<Int>, inputs: List<Int?>, value: Int }
+
+pub spec data State { variables: SpecMap<Text, Int>, writes: SpecMap<Text, Int>, steps: List<Step> }
+
+pub spec fn State.with_step(self, step: Step) -> State { State { ..self, steps: @steps + [step] } }
 
 pub spec fn run(script: Script, stored: Records) -> State? {
-  after_block(script, stored, script.body, 0, State { variables: SpecMap(), writes: SpecMap() })
+  start = State { variables: SpecMap(), writes: SpecMap(), steps: [] }
+  after_block(script, stored, [], script.body, 0, start)
 }
 
 // Runs the statements from `at` on.
 pub spec fn after_block(
   script: Script,
   stored: Records,
+  counters: [Int],
   body: [Statement],
   at: Int,
   state: State,
 ) -> State? {
   if not 0 <= at < body.size { return state }
-  after_block(script, stored, body, at + 1, try after_statement(script, stored, body[at], state))
+  next = try after_statement(script, stored, counters, body[at], state)
+  after_block(script, stored, counters, body, at + 1, next)
 }
 
 pub spec fn after_statement(
   script: Script,
   stored: Records,
+  counters: [Int],
   statement: Statement,
   state: State,
 ) -> State? {
   match statement {
     :assign(variable, formula) => {
-      value = try result_of(script, stored, formula, state)
-      State { ..state, variables: state.variables.with_entry(variable, value) }
+      step = try step_of(script, stored, counters, formula, state)
+      State { ..state.with_step(step), variables: state.variables.with_entry(variable, step.value) }
     }
     :write(pattern, formula) => {
-      value = try result_of(script, stored, formula, state)
-      key = try key_of(pattern, values_of(script.formulas[formula].inputs, stored, state))
-      State { ..state, writes: state.writes.with_entry(key, value) }
+      step = try step_of(script, stored, counters, formula, state)
+      key = try key_of(pattern, step.inputs)
+      State { ..state.with_step(step), writes: state.writes.with_entry(key, step.value) }
     }
     :branch(condition, chosen, otherwise) => {
-      if (try result_of(script, stored, condition, state)) != 0 {
-        after_block(script, stored, chosen, 0, state)
+      step = try step_of(script, stored, counters, condition, state)
+      if step.value != 0 {
+        after_block(script, stored, counters, chosen, 0, state.with_step(step))
       } else {
-        after_block(script, stored, otherwise, 0, state)
+        after_block(script, stored, counters, otherwise, 0, state.with_step(step))
       }
     }
     :repeat(counter, first, last, body) => {
-      low = try result_of(script, stored, first, state)
-      high = try result_of(script, stored, last, state)
-      after_loop(script, stored, counter, body, low, high, state)
+      low = try step_of(script, stored, counters, first, state)
+      high = try step_of(script, stored, counters, last, state.with_step(low))
+      ready = state.with_step(low).with_step(high)
+      after_loop(script, stored, counters, counter, body, low.value, high.value, ready)
     }
   }
 }
@@ -56,6 +68,7 @@ pub spec fn after_statement(
 pub spec fn after_loop(
   script: Script,
   stored: Records,
+  counters: [Int],
   counter: Text,
   body: [Statement],
   low: Int,
@@ -66,22 +79,24 @@ pub spec fn after_loop(
 
   if low > high { return state }
   counted = State { ..state, variables: state.variables.with_entry(counter, low) }
-  after_loop(
-    script,
-    stored,
-    counter,
-    body,
-    low + 1,
-    high,
-    try after_block(script, stored, body, 0, counted),
-  )
+  next = try after_block(script, stored, counters + [low], body, 0, counted)
+  after_loop(script, stored, counters, counter, body, low + 1, high, next)
 }
 
-pub spec fn result_of(script: Script, stored: Records, position: Int, state: State) -> Int? {
-  claim fits(result)
+pub spec fn step_of(
+  script: Script,
+  stored: Records,
+  counters: [Int],
+  position: Int,
+  state: State,
+) -> Step? {
+  claim if result is some(step) {
+    fits(step.value) and all_fit(step.inputs) and step.inputs.size <= Size.max_items()
+  }
 
   formula = try script.formulas.get(position)
-  value_of(formula.expr, values_of(formula.inputs, stored, state))
+  inputs = values_of(formula.inputs, stored, state)
+  Step { formula: position, counters, inputs, value: try value_of(formula.expr, inputs) }
 }
 
 pub spec fn values_of(inputs: [Input], stored: Records, state: State) -> [Int?] {
@@ -121,6 +136,15 @@ pub spec fn value_of(expr: Expr, values: [Int?]) -> Int? {
       } else {
         value_of(otherwise, values)
       }
+    }
+  }
+}
+
+// Whether each step has a formula and counters of its own.
+pub spec fn are_distinct(steps: [Step]) -> Bool {
+  every later in 0..steps.size {
+    every at in 0..later {
+      steps[at].formula != steps[later].formula or steps[at].counters != steps[later].counters
     }
   }
 }
