@@ -35,6 +35,11 @@ spec fn is_sound(script: Script, position: Int, step: Step) -> Bool {
     and fresh.value_of(formula.expr, step.inputs) == step.value
 }
 
+// Whether these are the steps that a fresh run takes on these records.
+pub spec fn is_run_of(script: Script, stored: Records, steps: Steps) -> Bool {
+  fresh.run(script, stored) is some(end) and are_recorded(end.steps, steps)
+}
+
 // Whether `steps` has just the steps that were taken, in order, with their inputs and numbers.
 spec fn are_recorded(taken: [fresh.Step], steps: Steps) -> Bool {
   entries = steps.entry_list()
@@ -86,30 +91,38 @@ type Run {
 }
 
 pub fn run(script: Script, stored: Records) -> Outcome {
-  claim if succeeds { are_sound(script, result.steps) }
+  proved require script.is_numbered()
+  claim if succeeds {
+    is_run_of(script, stored, result.steps) and are_sound(script, result.steps)
+  } else {
+    fresh.run(script, stored) is none
+  }
 
   repair(script, stored, Steps())
 }
 
 // `earlier` has the steps of a run of the same script, on any records.
 pub fn repair(script: Script, stored: Records, earlier: Steps) -> Outcome {
+  proved require script.is_numbered()
+
   // It writes what a fresh run would, and only stops if a fresh run would.
   claim if are_sound(script, earlier) {
     match fresh.run(script, stored) {
-      some(end) => succeeds
-        and identical(SpecMap.of(result.writes), end.writes)
-        and if fresh.are_distinct(end.steps) { are_recorded(end.steps, result.steps) }
+      some(end) => succeeds and identical(SpecMap.of(result.writes), end.writes)
       none => fails
     }
   }
 
   claim if are_sound(script, earlier) and succeeds {
-    are_sound(script, result.steps) and have_true_verdicts(earlier, result.steps)
+    is_run_of(script, stored, result.steps)
+      and are_sound(script, result.steps)
+      and have_true_verdicts(earlier, result.steps)
   }
 
   // Only `Run.step` calculates, and it claims never to do so for unchanged inputs.
   claim never uses evaluate except [Run.step]
 
+  proof fresh.takes_each_step_once(script, stored)
   var state = Run {}
   state.block(Given { script, stored, earlier }, Place {}, script.body)
   Outcome { steps: state.steps, writes: state.writes }
@@ -117,6 +130,8 @@ pub fn repair(script: Script, stored: Records, earlier: Steps) -> Outcome {
 
 // Repairs the earlier run, and applies its writes.
 pub fn commit(script: Script, edit stored: Records, earlier: Steps) -> Outcome {
+  proved require script.is_numbered()
+
   // The records get a fresh run's writes, and no other record is added, changed or removed.
   claim if are_sound(script, earlier) {
     match fresh.run(script, old stored) {
@@ -129,6 +144,15 @@ pub fn commit(script: Script, edit stored: Records, earlier: Steps) -> Outcome {
 
   claim if fails { identical(stored, old stored) }
 
+  // It lists the steps of a fresh run, each under what really happened to it.
+  claim if are_sound(script, earlier) and succeeds {
+    is_run_of(script, old stored, result.steps) and have_true_verdicts(earlier, result.steps)
+  }
+
+  // Every calculation goes through `Run.step`, which is always shown the whole earlier run.
+  claim never uses evaluate except [Run.step]
+  claim before Run.step(_, given, _, _) { identical(given.earlier, earlier) }
+
   outcome = repair(script, stored, earlier)
   for key, value in outcome.writes { stored[key] = value }
   outcome
@@ -139,6 +163,8 @@ fn Run.block(edit self, given: Given, place: Place, body: [Statement]) {
   claim if old @is_sound(given) {
     if succeeds { @is_at(given, end) } else { end is none }
   }
+
+  claim before Run.step(_, passed, _, _) { identical(passed.earlier, given.earlier) }
 
   for at, statement in body {
     invariant if old @is_sound(given) {
@@ -159,6 +185,8 @@ fn Run.statement(edit self, given: Given, place: Place, statement: Statement) {
   claim if old @is_sound(given) {
     if succeeds { @is_at(given, end) } else { end is none }
   }
+
+  claim before Run.step(_, passed, _, _) { identical(passed.earlier, given.earlier) }
 
   position = @steps.size
   match statement {
@@ -211,6 +239,8 @@ fn Run.repeat(
   claim if old @is_sound(given) {
     if succeeds { @is_at(given, end) } else { end is none }
   }
+
+  claim before Run.step(_, passed, _, _) { identical(passed.earlier, given.earlier) }
 
   if low > high { return }
   var inside = Place { ..place, counters: place.counters + [low] }, number = low
@@ -324,6 +354,28 @@ pub fn filled_key(pattern: KeyPattern, values: [Int?]) -> Text {
 }
 
 // The rest is only for the proofs.
+
+// The claims above ask the recorded steps what a run did. This shows that their answers are true of
+// the run itself, so no step is recalculated, or called new or dropped, for want of a record.
+pub proof fn no_step_is_forgotten(
+  script: Script,
+  stored: Records,
+  outcome: Outcome,
+  id: StepId,
+  inputs: List<Int?>,
+) {
+  require is_run_of(script, stored, outcome.steps)
+  claim if fresh.run(script, stored) is some(end) {
+    is_unchanged(outcome.steps, id, inputs)
+      == any step in end.steps { is_id_of(id, step) and step.inputs == inputs }
+  }
+
+  claim if fresh.run(script, stored) is some(end) {
+    outcome.steps.has(id) == any step in end.steps { is_id_of(id, step) }
+  }
+
+  claim outcome.has_dropped(id) == (not outcome.steps.has(id))
+}
 
 spec fn Run.state(self) -> fresh.State {
   fresh.State { variables: SpecMap.of(@variables), writes: SpecMap.of(@writes), steps: @taken }

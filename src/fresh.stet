@@ -3,7 +3,9 @@
 // the run fails.
 import ./arithmetic
 import ./records { Records }
-import ./script { Expr, Input, Script, Statement, key_of }
+import ./script { Expr, Input, Script, Statement, are_numbered, formula_count, key_of }
+
+part distinct_steps
 
 // One formula, worked out for one value of each loop's counter.
 pub spec data Step { formula: Int, counters: List<Int>, inputs: List<Int?>, value: Int }
