@@ -49,12 +49,16 @@ pub fn create(folder: Path) {
     fail StoreError.not_empty
   }
 
-  save_file("{folder}/catalog", Catalog {})
+  save_catalog(folder, Catalog {})
 }
 
 pub fn load(folder: Path) -> Catalog {
   if not io.exists("{folder}/catalog") { fail StoreError.not_a_store }
-  load_file<Catalog>("{folder}/catalog") else fail StoreError.damaged("catalog")
+  decode_file<Catalog>(io.read("{folder}/catalog")) else fail StoreError.damaged("catalog")
+}
+
+fn save_catalog(folder: Path, catalog: Catalog) {
+  io.save("{folder}/catalog", encode_file(catalog))
 }
 
 // Every change goes through here, and waits for those before it. If `apply` fails, nothing is
@@ -63,7 +67,7 @@ pub fn change<R: Owned, E>(folder: Path, apply: fn(edit Catalog) -> R fails E) -
   _lock = lock(folder)
   var catalog = load(folder)
   answer = apply(edit catalog)
-  save_file("{folder}/catalog", catalog)
+  save_catalog(folder, catalog)
 
   // The change is stored by now, so it mustn't be reported as failed. The next one will try again.
   remove_ended(folder, catalog) catch e { Log.line("restitch: couldn't tidy up: {e}") }
@@ -75,8 +79,7 @@ pub fn open_transaction(folder: Path, name: Str, transaction: Transaction) {
     if catalog.open.has(name) { fail StoreError.already_open(name) }
     catalog.last_number += 1
     catalog.open[name] = catalog.last_number
-    io.make_folders("{folder}/transactions")
-    save_file("{folder}/transactions/{catalog.last_number}", transaction)
+    save_transaction(folder, catalog.last_number, transaction)
   })
 }
 
@@ -108,8 +111,13 @@ pub fn inspect_transaction(folder: Path, name: Str) -> (Transaction, Records) {
 }
 
 fn load_transaction(folder: Path, number: Int) -> Transaction {
-  load_file<Transaction>("{folder}/transactions/{number}")
+  decode_file<Transaction>(io.read("{folder}/transactions/{number}"))
     else fail StoreError.damaged("transactions/{number}")
+}
+
+fn save_transaction(folder: Path, number: Int, transaction: Transaction) {
+  io.make_folders("{folder}/transactions")
+  io.save("{folder}/transactions/{number}", encode_file(transaction))
 }
 
 // Removes the files of transactions that have ended, or that crashed as they began.
@@ -130,14 +138,26 @@ fn lock(folder: Path, shared: Bool = false) -> io.Lock {
 }
 
 // A file starts with a checksum, since a flipped bit would otherwise read as another number.
-fn save_file<T: Bytes<bytes.Anywhere>>(path: Path, value: T) {
+fn encode_file<T: Bytes<bytes.Anywhere>>(value: T) -> List<u8> {
   body = bytes.encode(value)
-  io.save(path, concat([crc.crc32c(0, body).le_bytes(), body]))
+  concat([crc.crc32c(0, body).le_bytes(), body])
 }
 
 // Returns none if the file is damaged.
-fn load_file<T: Bytes<bytes.Anywhere> + Owned>(path: Path) -> T? {
-  contents = io.read(path)
+fn decode_file<T: Bytes<bytes.Anywhere> + Owned>(contents: [u8]) -> T? {
   if (try contents.le32(0)) != crc.crc32c(0, contents[4..]) { return none }
   bytes.try_decode<T>(contents[4..])
+}
+
+pub proof fn a_catalog_reads_back(saved: Catalog) {
+  claim decode_file<Catalog>(encode_file(saved)) == saved
+}
+
+// The steps' order matters too, since they refer to each other by position.
+pub proof fn a_transaction_reads_back(saved: Transaction) {
+  claim decode_file<Transaction>(encode_file(saved)) is some(loaded)
+    and loaded.source == saved.source
+    and loaded.steps.entry_list() == saved.steps.entry_list()
+
+  prove encode_file(saved)[4..] == bytes.encode(saved)
 }
