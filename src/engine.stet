@@ -35,6 +35,12 @@ spec fn is_sound(script: Script, position: Int, step: Step) -> Bool {
     and fresh.value_of(formula.expr, step.inputs) == step.value
 }
 
+// The records got a fresh run's writes, and no other record was added, changed or removed.
+pub spec fn has_fresh_writes(script: Script, was: Records, now: Records) -> Bool {
+  fresh.run(script, was) is some(end)
+    and every key: Text { now.get(key) == (end.writes.get(key) else was.get(key)) }
+}
+
 // Whether these are the steps that a fresh run takes on these records.
 pub spec fn is_run_of(script: Script, stored: Records, steps: Steps) -> Bool {
   fresh.run(script, stored) is some(end) and are_recorded(end.steps, steps)
@@ -132,13 +138,11 @@ pub fn repair(script: Script, stored: Records, earlier: Steps) -> Outcome {
 pub fn commit(script: Script, edit stored: Records, earlier: Steps) -> Outcome {
   proved require script.is_numbered()
 
-  // The records get a fresh run's writes, and no other record is added, changed or removed.
   claim if are_sound(script, earlier) {
-    match fresh.run(script, old stored) {
-      some(end) => succeeds and every key: Text {
-        stored.get(key) == (end.writes.get(key) else (old stored).get(key))
-      }
-      none => fails
+    if succeeds {
+      has_fresh_writes(script, old stored, stored)
+    } else {
+      fresh.run(script, old stored) is none
     }
   }
 

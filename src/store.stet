@@ -53,11 +53,18 @@ pub fn create(folder: Path) {
 }
 
 pub fn load(folder: Path) -> Catalog {
+  claim if succeeds {
+    last io.read returned contents and decode_file<Catalog>(contents) == result
+  }
+
   if not io.exists("{folder}/catalog") { fail StoreError.not_a_store }
   decode_file<Catalog>(io.read("{folder}/catalog")) else fail StoreError.damaged("catalog")
 }
 
 fn save_catalog(folder: Path, catalog: Catalog) {
+  claim before io.save(_, contents, durable) { durable and contents == encode_file(catalog) }
+  claim if succeeds { io.save returned _ }
+
   io.save("{folder}/catalog", encode_file(catalog))
 }
 
@@ -111,11 +118,18 @@ pub fn inspect_transaction(folder: Path, name: Str) -> (Transaction, Records) {
 }
 
 fn load_transaction(folder: Path, number: Int) -> Transaction {
+  claim if succeeds {
+    last io.read returned contents and identical(decode_file<Transaction>(contents), some(result))
+  }
+
   decode_file<Transaction>(io.read("{folder}/transactions/{number}"))
     else fail StoreError.damaged("transactions/{number}")
 }
 
 fn save_transaction(folder: Path, number: Int, transaction: Transaction) {
+  claim before io.save(_, contents, durable) { durable and contents == encode_file(transaction) }
+  claim if succeeds { io.save returned _ }
+
   io.make_folders("{folder}/transactions")
   io.save("{folder}/transactions/{number}", encode_file(transaction))
 }

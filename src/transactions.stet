@@ -1,16 +1,32 @@
 // The commands on transactions. Each returns what it has to print.
 import error
+import io
 import scan
 import system
 import ./engine { Stopped }
 import ./parser
 import ./records { Records }
 import ./report
-import ./script { Script }
+import ./script { Script, evaluate }
 import ./store { Transaction }
 
 // The script runs on a snapshot and holds no lock, so a long one keeps no tester waiting.
 pub fn begin(folder: Path, name: Str, source: Str) -> Text {
+  // It saves the script's text, with every step of a run of it on the store's records.
+  claim before store.save_transaction(_, _, saved) {
+    saved.source == source
+      and parser.parse(source) returns script
+      and engine.are_sound(script, saved.steps)
+      and any store.load(_) returned catalog {
+        engine.is_run_of(script, catalog.records, saved.steps)
+      }
+  }
+
+  // It doesn't put its snapshot back over a correction that was made while it ran.
+  claim before store.save_catalog(_, now) {
+    last store.load returned was and identical(now.records, was.records)
+  }
+
   script = parse(source)
   snapshot = store.load(folder).records
   outcome = engine.run(script, snapshot) catch stop { fail explain(script, stop) }
@@ -21,6 +37,20 @@ pub fn begin(folder: Path, name: Str, source: Str) -> Text {
 
 // The repair holds the store's lock, so the records can't go stale again before it's saved.
 pub fn commit(folder: Path, name: Str) -> Text {
+  // One save stores a fresh run's writes and ends the transaction.
+  claim store.save_catalog.calls.size <= 1
+  claim if succeeds { store.save_catalog returned _ }
+  claim before store.save_catalog(_, now) {
+    not now.open.has(name)
+      and last store.load returned was
+      and last store.load_transaction(_, number) returned saved
+      and was.open.get(name) == number
+      and parser.parse(saved.source) returns script
+      and if engine.are_sound(script, saved.steps) {
+        engine.has_fresh_writes(script, was.records, now.records)
+      }
+  }
+
   store.commit_transaction(folder, name, (transaction, edit stored) => {
     repair_into(edit stored, transaction, "committed {name}")
   })
@@ -28,6 +58,8 @@ pub fn commit(folder: Path, name: Str) -> Text {
 
 // Does what a commit would, to a copy of the records that's never saved.
 pub fn preview(folder: Path, name: Str) -> Text {
+  claim io.save never called
+
   (transaction, snapshot) = store.inspect_transaction(folder, name)
   var scratch = copy snapshot
   repair_into(edit scratch, transaction, "would commit {name}")
@@ -39,6 +71,10 @@ pub fn steps(folder: Path, name: Str) -> Text {
 }
 
 fn repair_into(edit stored: Records, transaction: Transaction, heading: Str) -> Text {
+  // Only the repair calculates, and it's given all of the saved steps to reuse.
+  claim never uses evaluate except [engine.commit]
+  claim before engine.commit(_, _, earlier) { identical(earlier, transaction.steps) }
+
   script = parse(transaction.source)
   outcome = engine.commit(script, edit stored, transaction.steps) catch stop {
     fail explain(script, stop)
