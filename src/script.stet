@@ -7,16 +7,33 @@ pub type KeyPattern = List<KeyPart>
 pub type KeyPart = fixed(Text) | hole(position: Size)
 
 pub fn key_of(pattern: [KeyPart], values: [Int?]) -> Text? {
+  // The fresh run spells its keys here too, so a slip wouldn't show in the engine's claims.
+  claim (result is none) == pattern.any(part => spelling(part, values) is none)
+  claim if result is some(key) { key.bytes == joined(pattern, values) }
+
   var key = ""
   for index, part in pattern {
+    invariant key.bytes == joined(pattern[..index], values)
+
     if index > 0 { key.push('/') }
     match part {
       :fixed(text) => key.add(text)
-      :hole(position) => key.add_int(try values[position])
+      :hole(position) => key.add_int(try (try values.get(position)))
     }
   }
 
   key
+}
+
+spec fn spelling(part: KeyPart, values: [Int?]) -> [u8]? {
+  match part {
+    :fixed(text) => text.bytes
+    :hole(position) => signed_decimal(try (try values.get(position)))
+  }
+}
+
+spec fn joined(pattern: [KeyPart], values: [Int?]) -> [u8] {
+  pattern.map(part => spelling(part, values) else []).join("/")
 }
 
 // Something that a formula reads. The variables in a key's holes are inputs too, so a lookup that
