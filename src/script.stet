@@ -51,9 +51,9 @@ pub type Expr =
 
 pub data Formula {
   line: Int,
-  text: Text,         // What the list of steps calls it.
-  loops: List<Text>,  // The counters of the loops around it, outermost first.
-  inputs: List<Input>,
+  text: Text,           // What the list of steps calls it.
+  loops: List<Text>,    // The counters of the loops around it, outermost first.
+  inputs: List<Input>,  // In the order of the text, which saved steps rely on.
   expr: Expr,
 }
 
