@@ -106,42 +106,64 @@ test "a step that would now fail doesn't matter once its branch is dropped" {
   expect repaired(source, "repeat = 8", "repeat = 0").writes.is_empty()
 }
 
-// Repairs a random script after random corrections, and checks the writes and every step's verdict
-// against two runs of the model. Returns the kinds of things that it met.
+fn StepId.as_in_model(self) -> (Int, List<Int>) { (Int(@formula), @counters) }
+
+fn expect_same_steps(steps: Steps, expected: model.Interpreter) {
+  expect steps.keys().map(id => id.as_in_model()) == expected.seen.keys()
+  for id, step in steps {
+    same = expected.seen[id.as_in_model()]
+    expect step.value == same.value and step.under == same.under
+    expect step.inputs == same.inputs.map((_, input) => input.value)
+    expect step.feeders == same.inputs.map((_, input) => input.feeder)
+  }
+}
+
+// Where a run stops and why, or none if it doesn't.
+fn stuck_at(script: Script, stored: Records, earlier: Steps) -> model.Stuck? {
+  _ = repair(script, stored, earlier) catch stop {
+    problem: model.Problem = match stop.fault {
+      :missing(_) => :missing
+      :math(error) => try model.Problem.from_name(error.name)
+    }
+
+    return model.Stuck { id: stop.id.as_in_model(), problem }
+  }
+
+  none
+}
+
+// Repairs a random script after random corrections, and checks the writes and all that's recorded
+// of every step against two runs of the model. Returns the kinds of things that it met.
 fn compare_with_model(seed: u64) -> List<Text> {
   var generator = model.Generator(seed), stored = Records()
   lines = generator.script()
   script = parser.parse(model.source(lines))
   generator.correct(edit stored)
-  before = model.interpret(lines, stored) catch _ {
-    expect run(script, stored) fails Stopped { fault: :missing(_), .. }
+  before = model.interpret(lines, stored) catch stuck {
+    expect stuck_at(script, stored, Steps()) == stuck
     return []
   }
 
   earlier = run(script, stored).steps
+  expect_same_steps(earlier, before)
   generator.correct(edit stored)
-  after = model.interpret(lines, stored) catch _ {
-    expect repair(script, stored, earlier) fails Stopped { fault: :missing(_), .. }
-    return ["stopped"]
+  after = model.interpret(lines, stored) catch stuck {
+    expect stuck_at(script, stored, earlier) == stuck
+    return ["stopped", stuck.problem.name]
   }
 
   outcome = commit(script, edit stored, earlier)
   expect stored == after.stored
+  expect_same_steps(outcome.steps, after)
 
-  expect outcome.steps.map((id, step) => (Int(id.formula), id.counters, step.verdict))
-    == after.seen.map(
-      (id, inputs) => (
-        id.0,
-        id.1,
-        match before.seen.get(id) {
-          some(seen) => if seen == inputs { Verdict.reused } else { :rerun }
-          none => :new
-        },
-      )
-    )
+  expect outcome.steps.map((_, step) => step.verdict)
+    == after.seen.map((id, step) => match before.seen.get(id) {
+      some(was) => if was.numbers_seen() == step.numbers_seen() { Verdict.reused } else { :rerun }
+      none => :new
+    })
 
   dropped = earlier.keys().filter(id => outcome.has_dropped(id))
-  expect dropped.map(id => (Int(id.formula), id.counters))
+  expect dropped.map(id => id.as_in_model())
     == before.seen.keys().filter(id => not after.seen.has(id))
 
   outcome.steps.map((_, step) => "{step.verdict}") + dropped.map(_ => "dropped")
@@ -153,5 +175,20 @@ test "the random scripts often reach every kind of result" {
   met = List.filled_by(1000, seed => compare_with_model(u64(seed)))
   for kind in ["reused", "rerun", "new", "dropped", "stopped"] {
     expect met.count(kinds => kinds.has(kind)) >= 30
+  }
+
+  for problem in model.Problem.all { expect met.any(kinds => kinds.has(problem.name)) }
+}
+
+test "the random scripts often have every part of the language" {
+  sources = List.filled_by(200, seed => {
+    var generator = model.Generator(u64(seed))
+    model.source(generator.script())
+  })
+
+  parts =
+    "exists, and , or ,not ,else if,else \{,for ,round_down,round_up,round_nearest,min,max,-9,-["
+  for part in "{parts}, + , * , / -, % -, == , != , < , <= , > , >= ".split(',') {
+    expect sources.count(source => source.contains(part)) >= 20
   }
 }
