@@ -1,3 +1,4 @@
+import ./model
 import ./parser
 import ./records
 
@@ -44,4 +45,70 @@ test "a run that stops says where and why" {
   expect why_it_stops(source)
     == `line 2, size 1: count = round_up([bust/{size}], 8): [bust/1] is missing`
   expect why_it_stops("a = 1 / 0") == "line 1: a = 1 / 0: it divides by zero"
+}
+
+fn shown(value: Int?) -> Text { value.map(number => "{number}") else "missing" }
+
+fn expected_feeds(run: model.Interpreter) -> List<Text> {
+  var lines = List<Text>()
+  for _, step in run.seen {
+    var parts: List<Text> = ["#{lines.size + 1} {step.label} => {step.value}"]
+    for _, seen in step.inputs {
+      origin = seen.feeder.map(position => "#{position + 1}") else "the store"
+      parts.push("{seen.name} is {shown(seen.value)} from {origin}")
+    }
+
+    if step.under is some(position) { parts.push("under #{position + 1}") }
+    lines.push(parts.join("; "))
+  }
+
+  lines
+}
+
+fn expected_line(earlier: read model.Step?, step: model.Step) -> Text {
+  line = "{step.label} => {step.value}"
+  was = earlier else return "new     {line}"
+  if was.numbers_seen() == step.numbers_seen() { return "reused  {line}" }
+  var reasons = if was.value == step.value { "(same)" } else { "(was {was.value})" }
+  for spelling, seen in step.inputs {
+    before = was.inputs[spelling].value
+    if before != seen.value {
+      reasons.add("; {seen.name} is {shown(seen.value)} (was {shown(before)})")
+    }
+  }
+
+  "rerun   {line} {reasons}"
+}
+
+fn expected_repair(before: model.Interpreter, after: model.Interpreter) -> List<Text> {
+  var lines = after.seen.map((id, step) => expected_line(before.seen.get(id), step))
+  for id, step in before.seen {
+    if not after.seen.has(id) { lines.push("dropped {step.label} (was {step.value})") }
+  }
+
+  lines + after.written.map(key => "write   {key} = {after.stored[key]}")
+}
+
+test "the lists of a random script say what the model saw" (seed: u64) {
+  var generator = model.Generator(seed), stored = records.Records()
+  lines = generator.script()
+  script = parser.parse(model.source(lines))
+
+  // The engine's tests compare the runs that stop.
+  generator.correct(edit stored)
+  before = model.interpret(lines, stored) catch _ { return }
+  earlier = engine.run(script, stored).steps
+  expect feeds(script, earlier).lines().map(line => copy line) == expected_feeds(before)
+
+  generator.correct(edit stored)
+  after = model.interpret(lines, stored) catch _ { return }
+  outcome = engine.repair(script, stored, earlier)
+  expected = expected_repair(before, after)
+  expect repair(script, earlier, outcome).lines().map(line => copy line) == expected
+
+  counts = ["reused", "rerun", "new", "dropped", "write"].map(kind => {
+    "{expected.count(line => line.starts_with(kind))} {kind}"
+  })
+
+  expect totals(earlier, outcome).trim_suffix("s") == counts.join(", ")
 }
