@@ -1,5 +1,6 @@
 // These tests run the real main on a simulated machine.
 import server/scenarios { CommandResult, check_all_or_nothing, check_concurrent, run_command }
+import ./model
 
 // Runs a command on the store `db`, which has to succeed, and returns what it printed.
 fn output(command: Str) -> Text {
@@ -159,6 +160,13 @@ test "a transaction that's aborted, or can't begin, leaves nothing" with scenari
   })
 }
 
+test "a script that's nested too deeply is refused" with scenarios {
+  with_store(() => {
+    scenarios.write_file("deep", each(`if 1 {`, `if 1 {} else `).repeat(1001))
+    expect run_command("db begin a deep") == refusal("the script is nested too deeply")
+  })
+}
+
 test "a damaged transaction can only be aborted" (position: u16, bit: u8?) with scenarios {
   with_open_sweater(() => {
     damage("db/transactions/1", position, bit)
@@ -202,8 +210,19 @@ test "whatever fails, a file of corrections is stored whole or not at all" with 
   with_store(() => check_all_or_nothing("db load corrections", reads: whole_state))
 }
 
+test "whatever fails, a set, a removal or an abort that was acknowledged lasts" with scenarios {
+  command = each("db set bust 110", "db remove repeat", "db abort sweater")
+  with_open_sweater(() => {
+    check_all_or_nothing(command, reads: whole_state + ["db steps sweater"], ignored_files: [
+      "db/transactions/1",
+    ])
+  })
+}
+
 test "whatever fails, a transaction begins whole or not at all" with scenarios {
-  with_store(() => check_all_or_nothing("db begin sweater sweater", reads: whole_state))
+  with_store(() => {
+    check_all_or_nothing("db begin sweater sweater", reads: whole_state + ["db steps sweater"])
+  })
 }
 
 test "whatever fails, a commit is stored whole and once, or not at all" with scenarios {
@@ -275,5 +294,71 @@ test "a transaction that an earlier build began is repaired and committed" with 
       "table/drop = 54",
       "table/ease = 11096",
     ]
+  })
+}
+
+// What the store should hold. It runs each script afresh at its commit.
+type PlainStore {
+  generator: model.Generator,
+  stored: Map<Text, Int> = Map(),
+  open: Map<Text, List<model.Line>> = Map(),
+}
+
+fn PlainStore.correct(edit self) {
+  was = copy @stored
+  @generator.correct(edit @stored)
+  for key, _ in was {
+    if not @stored.has(key) { expect output("remove {key}") == "" }
+  }
+
+  for key, value in @stored {
+    if was.get(key) != value { expect output("set {key} {value}") == "" }
+  }
+}
+
+// Runs a command that should fail just if a fresh run does, and returns that run's records.
+fn PlainStore.attempt(self, command: Str, lines: [model.Line]) -> Map<Text, Int>? {
+  exit_code = run_command("db {command}").exit_code
+  fresh = model.interpret(lines, @stored) catch _ {
+    expect exit_code == 1
+    return none
+  }
+
+  expect exit_code == 0
+  fresh.stored
+}
+
+fn PlainStore.begin_or_commit(edit self, name: Str) {
+  if @open.has(name) {
+    _ = @attempt("preview {name}", @open[name])
+    @stored = @attempt("commit {name}", @open[name]) else return
+    _ = @open.swap_remove(name)
+  } else {
+    lines = @generator.script()
+    scenarios.write_file("script", model.source(lines))
+    if @attempt("begin {name} script", lines) is not none { @open[name] = lines }
+  }
+}
+
+test "overlapping transactions store what fresh runs at their commits would" (seed: u64)
+    with scenarios {
+  scenarios.run(main, autostart: false, () => {
+    expect output("init") == ""
+    var plain = PlainStore { generator: model.Generator(seed) }
+    plain.correct()
+    for _ in 0..16 {
+      name = plain.generator.pick(["hat", "sock", "vest"])
+      match plain.generator.pick(["correct", "abort", "go on", "go on", "go on", "go on"]) {
+        "correct" => plain.correct()
+        "abort" => {
+          was_open = plain.open.swap_remove(name) is not none
+          expect run_command("db abort {name}").exit_code == if was_open { 0 } else { 1 }
+        }
+        else => plain.begin_or_commit(name)
+      }
+
+      expect records.parse(output("list")) == plain.stored
+      expect output("status").lines().join(" ") == plain.open.keys().sorted().join(" ")
+    }
   })
 }

@@ -106,7 +106,7 @@ fn Generator.leaf(edit self, names: [Text]) -> Term {
   }
 }
 
-fn Generator.pick(edit self, words: [Text]) -> Text { words[@rng.below(words.size)] }
+pub fn Generator.pick(edit self, words: [Text]) -> Text { words[@rng.below(words.size)] }
 
 // Sets some records at random, and now and then removes one. Half of the rare ones are missing.
 pub fn Generator.correct(edit self, edit stored: Map<Text, Int>) {
