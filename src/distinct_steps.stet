@@ -53,8 +53,6 @@ proof fn block_is_distinct(
       from + formula_count(body[..at]),
     )
     block_is_distinct(script, stored, counters, body, at + 1, next, from)
-    prove formula_count(body[..at + 1]) == formula_count(body[..at]) + body[at].formula_count()
-    prove formula_count(body[..at + 1]) <= formula_count(body)
   }
 }
 

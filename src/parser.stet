@@ -44,12 +44,7 @@ pub fn parse(source: Str) -> Script {
   claim if succeeds { result.is_numbered() }
 
   var parser = Parser.new(source.trim_prefix("\u{feff}")), body = List<Statement>()
-  while parser.scanner.skip_to_token() is not none {
-    invariant parser.has_numbered_all(body, 0)
-
-    body.push(parser.statement())
-  }
-
+  while parser.scanner.skip_to_token() is not none { body.push(parser.statement()) }
   Script { formulas: parser.formulas, body }
 }
 
@@ -90,8 +85,6 @@ fn Parser.block(edit self) -> List<Statement> {
   @scanner.expect_token(`{`)
   var body = List<Statement>()
   while not @scanner.eat_token("}") {
-    invariant @has_numbered_all(body, old @formulas.size)
-
     if @scanner.is_at_end() { fail @scanner.error("expected a closing brace") }
     body.push(@statement())
   }

@@ -13,8 +13,6 @@ pub fn key_of(pattern: [KeyPart], values: [Int?]) -> Text? {
 
   var key = ""
   for index, part in pattern {
-    invariant key.bytes == joined(pattern[..index], values)
-
     if index > 0 { key.push('/') }
     match part {
       :fixed(text) => key.add(text)
