@@ -51,6 +51,12 @@ pub fn commit(folder: Path, name: Str) -> Text {
       }
   }
 
+  // Nothing is calculated but the repair of the transaction as it was loaded.
+  claim never uses evaluate except [repair_into]
+  claim before repair_into(_, repaired, _) {
+    last store.load_transaction returned saved and identical(repaired, saved)
+  }
+
   store.commit_transaction(folder, name, (transaction, edit stored) => {
     repair_into(edit stored, transaction, "committed {name}")
   })
