@@ -17,6 +17,7 @@
 
 ## Other rules
 - A transaction keeps the script as it was at `begin`. Editing the file later has no effect on it.
+- A transaction that an earlier build began can be committed by a later one.
 - If the script fails at `begin`, no transaction is opened.
 - A preview or a failed commit saves nothing, so the next one is again compared with the run at `begin`.
 - A commit holds the store's lock while it repairs, so other changes wait for it. `begin` only locks to save, and `get`, `list` and `status` never wait.
