@@ -25,6 +25,15 @@ test "a repair lists every step, and why each was rerun" {
   ]
 }
 
+test "a lookup that goes elsewhere names the record that it read before" {
+  script = parser.parse(`yarn = [yarn]  gauge = [gauge/{yarn}]`)
+  gauges = "gauge/1 = 22\ngauge/2 = 20"
+  earlier = engine.run(script, records.parse("yarn = 1\n{gauges}")).steps
+  outcome = engine.repair(script, records.parse("yarn = 2\n{gauges}"), earlier)
+  expect repair(script, earlier, outcome).lines()[1]
+    == `rerun   line 1: gauge = [gauge/{yarn}] => 20 (was 22); yarn is 2 (was 1); [gauge/2] is 20 ([gauge/1] was 22)`
+}
+
 test "a run lists what fed each step" {
   script = parser.parse("a = [x]\nif a \{ [y] = a }\nb = [y]")
   expect feeds(script, engine.run(script, records.parse("x = 5")).steps).lines() == [
