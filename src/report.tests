@@ -121,3 +121,28 @@ test "the lists of a random script say what the model saw" (seed: u64) {
 
   expect totals(earlier, outcome).trim_suffix("s") == counts.join(", ")
 }
+
+// This doesn't share the wording of `expected_line`, which could be as wrong as the list.
+fn expect_no_false_change(seed: u64) {
+  var generator = model.Generator(seed), stored = records.Records()
+  script = parser.parse(model.source(generator.script()))
+  generator.correct(edit stored)
+  was = copy stored
+  first = engine.run(script, was) catch _ { return }
+  generator.correct(edit stored)
+  outcome = engine.repair(script, stored, first.steps) catch _ { return }
+  list = repair(script, first.steps, outcome)
+  for key in was.keys() + stored.keys() {
+    if was.get(key) != stored.get(key) or first.writes.has(key) or outcome.writes.has(key) {
+      continue
+    }
+
+    expect not list.contains("[{key}] is {shown(stored.get(key))} (was ")
+  }
+}
+
+// Only a few scripts have a lookup that moves to a record which stayed as it was, so this tries
+// many.
+test "the list never says that a record has changed if it hasn't" {
+  for seed in 0..2000 { expect_no_false_change(u64(seed)) }
+}
