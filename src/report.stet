@@ -69,20 +69,27 @@ fn label(script: Script, id: StepId) -> Text {
 fn changes(formula: Formula, was: Step, now: Step) -> Text {
   var text = if was.value == now.value { " (same)" } else { " (was {was.value})" }
   for position, value in was.inputs {
-    if value == now.inputs[position] { continue }
-    text.add("; {input(formula, now.inputs, position)} (was {number_or_missing(value)})")
+    earlier_name = input_name(formula, was.inputs, position)
+    has_moved = earlier_name != input_name(formula, now.inputs, position)
+    if not has_moved and value == now.inputs[position] { continue }
+
+    // A lookup that now goes elsewhere had its earlier number from another record.
+    lead: Text = if has_moved { "{earlier_name} was" } else { "was" }
+    text.add("; {input(formula, now.inputs, position)} ({lead} {number_or_missing(value)})")
   }
 
   text
 }
 
 fn input(formula: Formula, values: [Int?], position: Size) -> Text {
-  name: Text = match formula.inputs[position] {
+  "{input_name(formula, values, position)} is {number_or_missing(values[position])}"
+}
+
+fn input_name(formula: Formula, values: [Int?], position: Size) -> Text {
+  match formula.inputs[position] {
     :variable(variable) => variable
     :record(pattern) => "[{engine.filled_key(pattern, values)}]"
   }
-
-  "{name} is {number_or_missing(values[position])}"
 }
 
 fn number_or_missing(value: Int?) -> Text {

@@ -80,9 +80,11 @@ fn expected_line(earlier: read model.Step?, step: model.Step) -> Text {
   if was.numbers_seen() == step.numbers_seen() { return "reused  {line}" }
   var reasons = if was.value == step.value { "(same)" } else { "(was {was.value})" }
   for spelling, seen in step.inputs {
-    before = was.inputs[spelling].value
-    if before != seen.value {
-      reasons.add("; {seen.name} is {shown(seen.value)} (was {shown(before)})")
+    before = was.inputs[spelling]
+    if before.name != seen.name {
+      reasons.add("; {seen.name} is {shown(seen.value)} ({before.name} was {shown(before.value)})")
+    } else if before.value != seen.value {
+      reasons.add("; {seen.name} is {shown(seen.value)} (was {shown(before.value)})")
     }
   }
 
