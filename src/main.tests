@@ -61,6 +61,14 @@ test "a file with a bad line stores nothing" with scenarios {
   })
 }
 
+test "a comment ends at a carriage return, so the corrections after it are stored" with scenarios {
+  with_store(() => {
+    scenarios.write_file("mac", "bust = 110  # measured again\rrepeat = 4\r")
+    expect output("load mac") == ""
+    expect output("list") == "bust = 110\nrepeat = 4\n"
+  })
+}
+
 test "only init makes a store, and never over other files" with scenarios {
   with_store(() => {
     expect run_command("typo {each("list", "set a 1")}")
