@@ -116,6 +116,35 @@ test "a commit repairs the table for a correction that came after it began" with
   })
 }
 
+const line_breaks: List<Text> = [
+  "\n",
+  "\r\n",
+  "\r",
+  "\u{b}",
+  "\u{c}",
+  "\u{85}",
+  "\u{2028}",
+  "\u{2029}",
+]
+
+test "records and scripts mean the same, whichever of Unicode's breaks end their lines"
+    with scenarios {
+  (first, second) = (each(line_breaks), each(line_breaks))
+  with_store(() => {
+    scenarios.write_file("sizes", "# sizes{first}a = 1{second}b = 2  # again{first}c = 3")
+    scenarios.write_file("script", "# sums{first}[d] = [a] + [b]  # both{second}[e] = [c]{first}")
+    expect output("load sizes") == ""
+    expect output("begin sums script") == "began sums: 2 steps\n"
+    expect output("commit sums").lines() == [
+      "reused  line 2: [d] = [a] + [b] => 3",
+      "reused  line 3: [e] = [c] => 3",
+      "write   d = 3",
+      "write   e = 3",
+      "committed sums: 2 reused, 0 rerun, 0 new, 0 dropped, 2 writes",
+    ]
+  })
+}
+
 test "a preview lists what the commit will, and changes nothing" with scenarios {
   with_open_sweater(() => {
     _ = output("load corrections")
