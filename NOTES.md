@@ -24,5 +24,6 @@
 - If a crash or a disk error interrupts a commit, `status` says whether it was stored. The list of steps is printed once, and isn't kept.
 - A damaged file is reported and never overwritten. A transaction whose file is damaged can still be aborted.
 - `init` refuses a folder that has anything in it.
+- In a script or a file for `load`, any of Unicode's line breaks ends a line and its comment, including a lone carriage return.
 - If a file for `load` has a key twice, the later line wins.
 - Blocks and parentheses nest at most 1,000 deep. A loop has no limit, so an absurd bound runs until it's interrupted or memory runs out, and stores nothing.

@@ -35,7 +35,7 @@ fn run(folder: Path, command: Command) -> Text {
     :init => store.create(folder)
     :set(key, value) => store.change(folder, (edit catalog) => catalog.records[key] = value)
     :load(file) => {
-      loaded = records.parse(io.read_text(file.path()))
+      loaded = records.parse(read_lines(file))
       store.change(
         folder,
         (edit catalog) => for key, value in loaded { catalog.records[key] = value },
@@ -46,7 +46,7 @@ fn run(folder: Path, command: Command) -> Text {
     })
     :get(key) => return "{store.load(folder).records.get(key) else fail no_record(key)}\n"
     :list(key) => return records.listing(store.load(folder).records, key)
-    :begin(name, script) => return transactions.begin(folder, name, io.read_text(script.path()))
+    :begin(name, script) => return transactions.begin(folder, name, read_lines(script))
     :steps(name) => return transactions.steps(folder, name)
     :preview(name) => return transactions.preview(folder, name)
     :commit(name) => return transactions.commit(folder, name)
@@ -55,6 +55,25 @@ fn run(folder: Path, command: Command) -> Text {
   }
 
   ""
+}
+
+// CR LF comes before CR, so that it counts as one break.
+const other_line_breaks: List<Text> = [
+  "\r\n",
+  "\r",
+  "\u{b}",
+  "\u{c}",
+  "\u{85}",
+  "\u{2028}",
+  "\u{2029}",
+]
+
+// Reads a file that a person wrote, and ends its lines with LF, the only break that ends a comment.
+// The parser can't do this, or an open transaction's saved script could change its meaning.
+fn read_lines(file: cli.File) -> Text {
+  var text = io.read_text(file.path())
+  for line_break in other_line_breaks { text = text.replace(line_break, "\n") }
+  text
 }
 
 fn no_record(key: Str) -> error.Error { error.other("there's no record {key}") }
