@@ -1,0 +1,19 @@
+#!/bin/sh
+# Runs scripts that are far longer than a person would write, as another program might make them.
+set -eu
+
+# Commits the file `script`, which has to write the number $1 to [answer].
+expect_answer() {
+  rm -rf db
+  "$PROGRAM" db init
+  "$PROGRAM" db begin long script > /dev/null
+  "$PROGRAM" db commit long > /dev/null
+  [ "$("$PROGRAM" db get answer)" -eq "$1" ]
+}
+
+# Prints a line $1 times, with its number in place of each &.
+lines() { seq "$1" | sed "s|.*|$2|"; }
+
+# A formula that doesn't nest can be of any length.
+{ echo '[answer] = 0'; lines 3000000 '+ 1'; } > script
+expect_answer 3000000
