@@ -59,6 +59,30 @@ test "a mistake in a formula is reported where it is" {
   expect formula(each("(", "-", "not ").repeat(2000)) fails TooDeep {}
 }
 
+fn depth(expr: Expr) -> Int {
+  match expr {
+    :binary(_, left, right) => 1 + max(depth(left), depth(right))
+    :choose(condition, chosen, otherwise) =>
+      1 + max(depth(condition), max(depth(chosen), depth(otherwise)))
+    else => 0
+  }
+}
+
+table Joint | sign: Str {
+  either    | "or"
+  both      | "and"
+  plus      | "+"
+  minus     | "-"
+  times     | "*"
+  over      | "/"
+  remainder | "%"
+}
+
+// Working a formula out takes stack for each level, and the parser only limits nesting.
+test "a formula that doesn't nest has a level for each precedence at most" (joints: List<Joint>) {
+  expect depth(formula("1{joints.map(joint => " {joint.sign} 1").join("")}").expr) <= 4
+}
+
 const sample = `
   total = 0  # for all sizes
   for size in 1 to [sizes] {
