@@ -3,7 +3,7 @@
 // the run fails.
 import ./arithmetic
 import ./records { Records }
-import ./script { Expr, Input, Script, Statement, are_numbered, formula_count, key_of }
+import ./script { Expr, Input, Link, Script, Statement, are_numbered, formula_count, key_of }
 
 part distinct_steps
 
@@ -127,18 +127,30 @@ pub spec fn value_of(expr: Expr, values: [Int?]) -> Int? {
     :number(number) => number
     :input(position) => try values.get(position)
     :exists(position) => if (try values.get(position)) is none { 0 } else { 1 }
-    :binary(operator, left, right) => {
-      arithmetic.apply(operator, try value_of(left, values), try value_of(right, values)) catch _ {
-        return none
-      }
+    :chain(first, links) => after_links(try value_of(first, values), links, 0, values)
+  }
+}
+
+// Follows the links from `at` on.
+pub spec fn after_links(left: Int, links: [Link], at: Int, values: [Int?]) -> Int? {
+  require fits(left), all_fit(values)
+  claim fits(result)
+
+  if not 0 <= at < links.size { return left }
+  after_links(try after_link(left, links[at], values), links, at + 1, values)
+}
+
+pub spec fn after_link(left: Int, link: Link, values: [Int?]) -> Int? {
+  require fits(left), all_fit(values)
+  claim fits(result)
+
+  match link {
+    :apply(operator, right) => {
+      arithmetic.apply(operator, left, try value_of(right, values)) catch _ { return none }
     }
-    :choose(condition, chosen, otherwise) => {
-      if (try value_of(condition, values)) != 0 {
-        value_of(chosen, values)
-      } else {
-        value_of(otherwise, values)
-      }
-    }
+    :and_also(_) if left == 0 => 0
+    :or_else(_) if left != 0 => 1
+    :and_also(right) | :or_else(right) => if (try value_of(right, values)) == 0 { 0 } else { 1 }
   }
 }
 

@@ -3,7 +3,7 @@ import scan
 import ./arithmetic { Operator }
 import ./records
 import ./script {
-  Expr, Formula, Input, KeyPart, KeyPattern, Script, Statement, are_numbered, formula_count,
+  Expr, Formula, Input, KeyPart, KeyPattern, Link, Script, Statement, are_numbered, formula_count,
 }
 
 const name_bytes = ascii_set_where(c => c is 'a'..='z' | 'A'..='Z' | '0'..='9' | '_')
@@ -155,23 +155,31 @@ fn on_one_line(code: Str) -> Text {
 fn Parser.disjunction(edit self) -> Expr {
   max_depth 1000
 
-  var left = @conjunction()
-  while @eat_keyword("or") { left = :choose(left, :number(1), as_truth(@conjunction())) }
-  left
+  first = @conjunction()
+  var links = List<Link>()
+  while @eat_keyword("or") { links.push(:or_else(@conjunction())) }
+  chain(first, links)
 }
 
 fn Parser.conjunction(edit self) -> Expr {
-  var left = @negation()
-  while @eat_keyword("and") { left = :choose(left, as_truth(@negation()), :number(0)) }
-  left
+  first = @negation()
+  var links = List<Link>()
+  while @eat_keyword("and") { links.push(:and_also(@negation())) }
+  chain(first, links)
 }
 
-fn as_truth(take expr: Expr) -> Expr { :binary(:unequal, expr, :number(0)) }
+fn chain(take first: Expr, take links: List<Link>) -> Expr {
+  if links.is_empty() { first } else { :chain(first, links) }
+}
+
+fn binary(operator: Operator, take left: Expr, take right: Expr) -> Expr {
+  :chain(left, [:apply(operator, right)])
+}
 
 fn Parser.negation(edit self) -> Expr {
   max_depth 1000
 
-  if @eat_keyword("not") { :binary(:equal, @negation(), :number(0)) } else { @comparison() }
+  if @eat_keyword("not") { binary(:equal, @negation(), :number(0)) } else { @comparison() }
 }
 
 fn Parser.comparison(edit self) -> Expr {
@@ -179,25 +187,27 @@ fn Parser.comparison(edit self) -> Expr {
   operator = @eat_operator(comparisons) else return left
   right = @sum()
   if @eat_operator(comparisons) is not none { fail @scanner.error("join comparisons with `and`") }
-  :binary(operator, left, right)
+  binary(operator, left, right)
 }
 
 fn Parser.sum(edit self) -> Expr {
-  var left = @product()
-  while @eat_operator(sums) is some(operator) { left = :binary(operator, left, @product()) }
-  left
+  first = @product()
+  var links = List<Link>()
+  while @eat_operator(sums) is some(operator) { links.push(:apply(operator, @product())) }
+  chain(first, links)
 }
 
 fn Parser.product(edit self) -> Expr {
-  var left = @operand()
-  while @eat_operator(products) is some(operator) { left = :binary(operator, left, @operand()) }
-  left
+  first = @operand()
+  var links = List<Link>()
+  while @eat_operator(products) is some(operator) { links.push(:apply(operator, @operand())) }
+  chain(first, links)
 }
 
 fn Parser.operand(edit self) -> Expr {
   max_depth 1000
 
-  if @scanner.eat_token("-") { return :binary(:subtract, :number(0), @operand()) }
+  if @scanner.eat_token("-") { return binary(:subtract, :number(0), @operand()) }
   if @eat_keyword("exists") { return :exists(@add_input(:record(@key()))) }
   match @scanner.skip_to_token() {
     some('0'..='9') => @number()
@@ -229,7 +239,7 @@ fn Parser.call_or_variable(edit self) -> Expr {
   @scanner.expect_token(",")
   second = @disjunction()
   @scanner.expect_token(")")
-  :binary(function.operator, first, second)
+  binary(function.operator, first, second)
 }
 
 fn Parser.key(edit self) -> KeyPattern {

@@ -60,12 +60,15 @@ test "a mistake in a formula is reported where it is" {
 }
 
 fn depth(expr: Expr) -> Int {
-  match expr {
-    :binary(_, left, right) => 1 + max(depth(left), depth(right))
-    :choose(condition, chosen, otherwise) =>
-      1 + max(depth(condition), max(depth(chosen), depth(otherwise)))
-    else => 0
+  :chain(first, links) = expr else return 0
+  var deepest = depth(first)
+  for link in links {
+    match link {
+      :apply(_, right) | :and_also(right) | :or_else(right) => deepest = max(deepest, depth(right))
+    }
   }
+
+  1 + deepest
 }
 
 table Joint | sign: Str {

@@ -44,8 +44,11 @@ pub type Expr =
   | number(Int)
   | input(position: Size)
   | exists(position: Size)
-  | binary(Operator, left: Expr, right: Expr)
-  | choose(condition: Expr, chosen: Expr, otherwise: Expr)
+  | chain(first: Expr, links: List<Link>)
+
+// What comes next in a row such as `a + b - c`, which is worked out from the left. The row is kept
+// as a list, so that a long one takes no more stack than a short one.
+pub type Link = apply(Operator, Expr) | and_also(Expr) | or_else(Expr)
 
 pub data Formula {
   line: Int,
@@ -118,16 +121,32 @@ pub fn evaluate(expr: Expr, values: [Int?]) -> Int fails Fault {
     :number(number) => number
     :input(position) => values[position] else fail Fault.missing(position)
     :exists(position) => Int(values[position] is not none)
-    :binary(operator, left, right) => {
-      (a, b) = (evaluate(left, values), evaluate(right, values))
-      arithmetic.apply(operator, a, b) catch e { fail Fault.math(e) }
-    }
-    :choose(condition, chosen, otherwise) => {
-      if evaluate(condition, values) != 0 {
-        evaluate(chosen, values)
-      } else {
-        evaluate(otherwise, values)
+    :chain(first, links) => {
+      var so_far = evaluate(first, values)
+      for at, link in links {
+        invariant fresh.after_links(so_far, links, at, values) == fresh.value_of(expr, values)
+
+        so_far = follow(so_far, link, values)
       }
+
+      so_far
     }
+  }
+}
+
+fn follow(left: Int, link: Link, values: [Int?]) -> Int fails Fault {
+  claim if succeeds {
+    fresh.after_link(left, link, values) == result
+  } else {
+    fresh.after_link(left, link, values) is none
+  }
+
+  match link {
+    :apply(operator, right) => {
+      number = evaluate(right, values)
+      arithmetic.apply(operator, left, number) catch e { fail Fault.math(e) }
+    }
+    :and_also(right) => Int(left != 0 and evaluate(right, values) != 0)
+    :or_else(right) => Int(left != 0 or evaluate(right, values) != 0)
   }
 }
