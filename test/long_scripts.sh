@@ -2,12 +2,13 @@
 # Runs scripts that are far longer than a person would write, as another program might make them.
 set -eu
 
-# Commits the file `script`, which has to write the number $1 to [answer].
+# Commits the file `script`, which has to write the number $1 to [answer]. Each of these takes
+# about a second, and would take many minutes if its time grew with the square of its length.
 expect_answer() {
   rm -rf db
   "$PROGRAM" db init
-  "$PROGRAM" db begin long script > /dev/null
-  "$PROGRAM" db commit long > /dev/null
+  timeout 40 "$PROGRAM" db begin long script > /dev/null
+  timeout 40 "$PROGRAM" db commit long > /dev/null
   [ "$("$PROGRAM" db get answer)" -eq "$1" ]
 }
 
@@ -17,3 +18,7 @@ lines() { seq "$1" | sed "s|.*|$2|"; }
 # A formula that doesn't nest can be of any length.
 { echo '[answer] = 0'; lines 3000000 '+ 1'; } > script
 expect_answer 3000000
+
+# Many variables and many branches don't multiply each other's cost.
+lines 200000 'v& = &  if v& { [answer] = v& }' > script
+expect_answer 200000
