@@ -22,3 +22,16 @@ expect_answer 3000000
 # Many variables and many branches don't multiply each other's cost.
 lines 200000 'v& = &  if v& { [answer] = v& }' > script
 expect_answer 200000
+
+# Nor does anything else that the parser keeps track of.
+lines 200000 'v& = &  for i in 1 to 1 { w& = v&  [answer] = w& }' > script
+expect_answer 200000
+
+lines 200000 'if 1 { v& = & } else { v& = 0 }  [answer] = v&' > script
+expect_answer 200000
+
+{ echo '[answer] = 0'; lines 500000 '+ (not exists [size/&])'; } > script
+expect_answer 500000
+
+{ lines 500000 'v& = 1'; echo '[answer] = 0'; lines 500000 '+ v&'; } > script
+expect_answer 500000
