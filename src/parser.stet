@@ -36,7 +36,7 @@ type Parser {
   formulas: List<Formula> = [],
   loops: List<Text> = [],
   assigned: Set<Text> = Set(),  // The variables that have a value here, whichever way it's reached.
-  inputs: List<Input> = [],     // What the formula that's being read has used so far.
+  inputs: Set<Input> = Set(),   // What the formula that's being read has used so far.
 }
 
 pub fn parse(source: Str) -> Script {
@@ -98,11 +98,12 @@ fn Parser.branch(edit self, start: Size) -> Statement {
   claim if succeeds { @has_numbered(result, old @formulas.size) }
 
   condition = @formula(start)
-  assigned_before = copy @assigned
+  count_before = @assigned.size
   chosen = @block()
-  assigned_if_chosen = replace(edit @assigned, assigned_before)
+  new_if_chosen = @forget_assigned_after(count_before)
   otherwise = @else_block()
-  @assigned = @assigned.intersection(assigned_if_chosen)
+  new_otherwise = @forget_assigned_after(count_before)
+  @assigned.add_all(new_if_chosen.intersection(new_otherwise))
   :branch(condition, chosen, otherwise)
 }
 
@@ -126,13 +127,25 @@ fn Parser.repeat(edit self, start: Size) -> Statement {
   last = @formula(last_start)
   @formulas[last].text = "for {counter} {@formulas[last].text}"
 
-  assigned_before = copy @assigned  // The body may not run at all.
+  count_before = @assigned.size
   @assigned.add(counter)
   @loops.push(counter)
   body = @block()
   _ = @loops.pop()
-  @assigned = assigned_before
+  _ = @forget_assigned_after(count_before)  // The body may not run at all.
   :repeat(counter, first, last, body)
+}
+
+// Keeps the first `count` variables, in their order, and returns the rest.
+fn Parser.forget_assigned_after(edit self, count: Size) -> Set<Text> {
+  var forgotten = Set<Text>()
+  while @assigned.size > count {
+    name = copy @assigned.key_at(@assigned.size - 1)
+    @assigned.swap_remove(name)
+    forgotten.put(name)
+  }
+
+  forgotten
 }
 
 // Reads an expression, which ends a formula that began at `start`, and returns its position.
@@ -143,7 +156,7 @@ fn Parser.formula(edit self, start: Size) -> Size {
 
   expr = @disjunction()
   text = on_one_line(@scanner.text_since(start))
-  inputs = replace(edit @inputs, [])
+  inputs = replace(edit @inputs, Set()).into_list()
   @formulas.push(Formula { line: @lines.line_at(start), text, loops: @loops, inputs, expr })
   @formulas.size - 1
 }
@@ -283,8 +296,8 @@ fn Parser.add_variable(edit self, name: Str, start: Size) -> Size {
 
 // Returns the input's position. One that's used twice is only read once.
 fn Parser.add_input(edit self, take input: Input) -> Size {
-  if @inputs.find(input) is some(position) { return position }
-  @inputs.push(input)
+  if @inputs.position(input) is some(position) { return position }
+  @inputs.put(input)
   @inputs.size - 1
 }
 
