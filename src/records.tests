@@ -22,6 +22,12 @@ test "a listing puts negative numbers in order" {
     == "row/-10 = 0\nrow/-2 = 0\nrow/-1 = 0\nrow/0 = 0\n"
 }
 
+test "a table is listed by its rows and then its columns" (cells: List<(Int, Int)>) {
+  records = Map.of(cells, ((row, column)) => ("chart/{row}/{column}", 0))
+  in_order = Set.of(cells).keys().sorted()
+  expect listing(records) == in_order.map(((row, column)) => "chart/{row}/{column} = 0\n").join("")
+}
+
 test "a listing reads back" (entries: List<(Int, Int)>) {
   records = Map.of(entries, ((size, value)) => ("size/{size}", value))
   expect parse(listing(records)) == records
