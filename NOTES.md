@@ -25,5 +25,6 @@
 - A damaged file is reported and never overwritten. A transaction whose file is damaged can still be aborted.
 - `init` refuses a folder that has anything in it.
 - In a script or a file for `load`, any of Unicode's line breaks ends a line and its comment, including a lone carriage return.
+- `list` sorts keys part by part, with numbers in order of value and then words.
 - If a file for `load` has a key twice, the later line wins.
 - Blocks and parentheses nest at most 1,000 deep. A loop has no limit, so an absurd bound runs until it's interrupted or memory runs out, and stores nothing.

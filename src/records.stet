@@ -49,9 +49,10 @@ pub fn listing(records: Records, below: Str? = none) -> Text {
   keys.map(key => "{key} = {records[key]}\n").join("")
 }
 
-// Pads each number with zeros. The space that joins the parts sorts before any byte in them.
-fn sort_order(key: Str) -> Text {
-  key.split('/')
-    .map(part => if part.to_u64() is not none { part.pad_start(20, '0') } else { "{part}" })
-    .join(" ")
+// Numbers come first, by their values, and then words.
+fn sort_order(key: Str) -> List<(Bool, Int, Text)> {
+  key.split('/').map(part => match part.to_int() {
+    some(number) => (false, number, "")
+    none => (true, 0, "{part}")
+  })
 }

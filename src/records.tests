@@ -17,6 +17,11 @@ test "a listing puts numbers in order, and keeps to whole parts of a key" {
   expect listing(records, "s") == "s = 4\ns/2/a = 2\ns/10 = 1\n"
 }
 
+test "a listing puts words after numbers" {
+  expect listing(parse("y/wool = 0\ny/2-ply = 0\ny/10 = 0"))
+    == "y/10 = 0\ny/2-ply = 0\ny/wool = 0\n"
+}
+
 test "a listing puts negative numbers in order" {
   expect listing(parse("row/0 = 0\nrow/-1 = 0\nrow/-10 = 0\nrow/-2 = 0"))
     == "row/-10 = 0\nrow/-2 = 0\nrow/-1 = 0\nrow/0 = 0\n"
