@@ -8,7 +8,7 @@ import ./parser
 import ./records { Records }
 import ./report
 import ./script { Script, evaluate }
-import ./store { Transaction }
+import ./store { Catalog, Transaction }
 
 // The script runs on a snapshot and holds no lock, so a long one keeps no tester waiting.
 pub fn begin(folder: Path, name: Str, source: Str) -> Text {
@@ -27,6 +27,16 @@ pub fn begin(folder: Path, name: Str, source: Str) -> Text {
     last store.load returned was and identical(now.records, was.records)
   }
 
+  // The transaction is opened under its name, once its file is saved, and no other is disturbed.
+  claim if succeeds { store.save_catalog returned _ }
+  claim before store.save_catalog(_, now) {
+    last store.save_transaction(_, number, _) returned _
+      and now.open.get(name) == number
+      and last store.load returned was
+      and not was.open.has(name)
+      and keeps_others_open(was, now, name)
+  }
+
   script = parse(source)
   snapshot = store.load(folder).records
   outcome = engine.run(script, snapshot) catch stop { fail explain(script, stop) }
@@ -43,6 +53,7 @@ pub fn commit(folder: Path, name: Str) -> Text {
   claim before store.save_catalog(_, now) {
     not now.open.has(name)
       and last store.load returned was
+      and keeps_others_open(was, now, name)
       and last store.load_transaction(_, number) returned saved
       and was.open.get(name) == number
       and parser.parse(saved.source) returns script
@@ -62,9 +73,15 @@ pub fn commit(folder: Path, name: Str) -> Text {
   })
 }
 
+// Every transaction but this one is open just if it was, and has the same file.
+spec fn keeps_others_open(was: Catalog, now: Catalog, name: Str) -> Bool {
+  every other: Text { other == name or now.open.get(other) == was.open.get(other) }
+}
+
 // Does what a commit would, to a copy of the records that's never saved.
 pub fn preview(folder: Path, name: Str) -> Text {
   claim io.save never called
+  claim never uses files except [files.read, io.lock]
 
   (transaction, snapshot) = store.inspect_transaction(folder, name)
   var scratch = copy snapshot
