@@ -71,6 +71,13 @@ fn save_catalog(folder: Path, catalog: Catalog) {
 // Every change goes through here, and waits for those before it. If `apply` fails, nothing is
 // saved.
 pub fn change<R: Owned, E>(folder: Path, apply: fn(edit Catalog) -> R fails E) -> R {
+  // A transaction's file is only removed once the saved catalog has stopped naming it.
+  claim before remove_transaction(_, number) {
+    last save_catalog(_, saved) returned _ and every _, needed in saved.open { needed != number }
+  } except [apply]
+
+  claim never uses io.remove except [remove_transaction, apply]
+
   _lock = lock(folder)
   var catalog = load(folder)
   answer = apply(edit catalog)
@@ -140,10 +147,12 @@ fn remove_ended(folder: Path, catalog: Catalog) {
   needed = Set.of(catalog.open.values())
   for name in io.list_names("{folder}/transactions") {
     if name.to_int() is some(number) and not needed.has(number) {
-      io.remove("{folder}/transactions/{number}")
+      remove_transaction(folder, number)
     }
   }
 }
+
+fn remove_transaction(folder: Path, number: Int) { io.remove("{folder}/transactions/{number}") }
 
 fn lock(folder: Path, shared: Bool = false) -> io.Lock {
   io.lock("{folder}/", shared: shared) catch io.Error { reason: :missing, .. } {
