@@ -7,7 +7,14 @@ fn formula(source: Str) -> Formula {
   parser.formulas[position]
 }
 
-fn value(source: Str, inputs: [Int?] = []) -> Int { script.evaluate(formula(source).expr, inputs) }
+type WrongInputCount {}
+
+// Like the engine, it only works a formula out with one value for each of its inputs.
+fn value(source: Str, inputs: [Int?] = []) -> Int {
+  parsed = formula(source)
+  if inputs.size != parsed.inputs.size { fail WrongInputCount {} }
+  script.evaluate(parsed.expr, inputs)
+}
 
 fn formula_error(source: Str) -> Text {
   _ = formula(source) catch scan.ParseError(e) { return "{e.column}: {e.message}" }
