@@ -1,36 +1,42 @@
 # Notes
 
 ## Open questions about the spec
-- **Is a step that runs for the first time at commit "rerun"?** The spec names three kinds of step. One in a branch that is taken only now has nothing to rerun, so it's listed as a fourth kind, `new`.
-- **What if a fresh run at commit time would fail,** as on a missing record or a division by zero? The commit fails too and stores nothing. The transaction stays open, so it can be committed once the record is corrected.
-- **What if the tester changes a record that the transaction writes but never reads?** The commit overwrites it, as a fresh run would.
-- **Does a new size table replace all of an old one?** No. A commit only touches the records that it writes, so a row from an earlier commit stays. A script that's committed more than once should write each row in both branches, as the demo does, and the rows of a size that's gone need `remove`.
-- **Is a record an input if the step names it but doesn't need its number?** Yes, so `exists [a]` is rerun when `a` goes from 5 to 6, and so is `0 and [a]`. The writes are the same either way. Counting only what was needed would rerun fewer steps, and change what a transaction saves.
-- **Should a commit have a limit on its work?** It has none. If a mistyped bound makes a loop absurdly long, the commit holds the lock until someone interrupts it, and the correction of that bound waits too. A limit would end that, but would also refuse a real table above it.
-- **Should a transaction's file say whose it is, and which version of the language ran it?** It says neither. If someone copies one such file over another, the commit runs the wrong script. If a later build changes what a script means, it reuses the old numbers, so that change has to add a version. Adding either now would stop earlier builds from reading new transactions.
-- **May a key part that's too large for 64 bits have leading zeros?** Yes, it counts as a word, so `a/099999999999999999999` isn't `a/99999999999999999999`. No variable can spell either. Refusing it would strand any record or open transaction that has one.
+- **May two kept calculations feed each other?** Yes. The ticket's rule on feeding is about one run, and anyone may read an owned record. So if each reads what the other writes, refreshing one can leave the other stale for ever.
+- **Is a calculation stale if all that's wrong is that it reads a stale one?** No. `check` judges each on today's records, so it turns stale once the other has been refreshed.
 
 ## Rules that must always hold
 1. A commit writes exactly the whole numbers that a fresh run at that moment would write.
-2. A step whose inputs are unchanged is never recalculated.
+2. A step whose inputs are unchanged is never recalculated, by a commit, a keep or a refresh.
 3. Writes from a branch that is no longer taken never reach the store.
-4. The size table is stored whole or not at all, and only once, whatever crashes.
-5. A correction that was acknowledged is never lost, even if it's made during a commit.
+4. The size table is stored whole or not at all, and only once, whatever crashes. A keep's or a refresh's writes, removals and steps are stored together.
+5. A correction that was acknowledged is never lost, even if it's made during a commit, a keep or a refresh.
 6. The list of steps tells the truth: each step is in it once, under what really happened to it.
 7. A stitch count is never silently wrong: rounding lands on a whole repeat, and a number that's too large or a file that's damaged is an error.
+8. After a keep or a refresh, a calculation is current, and its records are exactly what a fresh run without them would write.
+9. Nothing else changes a record while a calculation owns it.
 
 ## Other rules
+- A step in a branch that's taken only now has nothing to rerun, so it's listed as a fourth kind, `new`.
+- If a fresh run would fail, as on a missing record or a division by zero, so does the commit. It stores nothing, and the transaction stays open.
+- A commit, a keep or a refresh overwrites a record that nobody owns, even one that the tester has just corrected.
+- A plain commit only touches the records that it writes, so a row from an earlier commit stays. A keep or a refresh removes the records that the calculation owned and no longer writes, and no others.
+- A record is an input if the step names it, even if it doesn't need its number. So `exists [a]` is rerun when `a` goes from 5 to 6, and so is `0 and [a]`. Both also count as reading `a` before it's written, which a kept calculation mustn't do.
+- `begin` and a plain commit see every record, even under a name that's kept, and that commit can't write the calculation's records. Only a keep or a refresh counts them as missing.
+- A calculation is current if a refresh would only take over a record that nobody owns and that already has its number.
+- A calculation whose file is damaged or can't be read `fails` in `check`. It still owns its records, and can be forgotten or replaced.
 - A transaction keeps the script as it was at `begin`. Editing the file later has no effect on it.
-- A transaction that an earlier build began can be committed by a later one.
+- A transaction that an earlier build began can be committed or kept by a later one.
+- A transaction's or a calculation's file says neither whose it is nor which version of the language ran it. So one that's copied over another runs the wrong script, and a build that changes what a script means has to add a version.
 - If the script fails at `begin`, no transaction is opened.
 - A preview or a failed commit saves nothing, so the next one is again compared with the run at `begin`.
-- A commit holds the store's lock while it repairs, so other changes wait for it. `begin` only locks to save, and `get`, `list` and `status` never wait.
-- If a crash or a disk error interrupts a commit, `status` says whether it was stored. The list of steps is printed once, and isn't kept.
+- A commit, a keep or a refresh holds the store's lock while it repairs, so other changes wait for it. `begin` only locks to save, `preview` and `check` only to read, and `get`, `list` and `status` never wait.
+- If a crash or a disk error interrupts a commit or a keep, `status` says whether it was stored. An interrupted refresh can just be run again. The list of steps is printed once, and isn't kept.
 - A damaged file is reported and never overwritten. A transaction whose file is damaged can still be aborted.
 - `init` refuses a folder that has anything in it.
 - In a script or a file for `load`, any of Unicode's line breaks ends a line and its comment, including a lone carriage return.
 - `list` sorts keys part by part, with numbers in order of value and then words.
 - If a file for `load` has a key twice, the later line wins.
 - Blocks and parentheses nest at most 999 deep, and each `else if` counts as a level. A script or a formula can be of any length.
-- A loop has no limit, so an absurd bound runs until it's interrupted or memory runs out, and stores nothing.
+- A loop has no limit, so an absurd bound runs until it's interrupted or memory runs out, and stores nothing. If it holds the lock, the correction of that bound waits too.
+- A key part that's too large for 64 bits counts as a word, so it may have leading zeros, and `a/099999999999999999999` isn't `a/99999999999999999999`.
 - In a script, `-` is an operator, so the smallest number has to be written `-9223372036854775807 - 1`.
