@@ -24,6 +24,7 @@ type Command =
   | commit(name: Name)  // repair a transaction, store its writes and list its steps
   | abort(name: Name)  // end a transaction, and store nothing
   | status  // list the open transactions
+  | keep(name: Name)  // commit a transaction, and keep it as a calculation that owns its records
 
 type Name = Text where records.is_key_part(it), "must be one word, such as sweater-2"
 
@@ -52,6 +53,7 @@ fn run(folder: Path, command: Command) -> Text {
     :commit(name) => return transactions.commit(folder, name)
     :abort(name) => store.abort_transaction(folder, name)
     :status => return store.load(folder).open.keys().sorted().map(name => "{name}\n").join("")
+    :keep(name) => return transactions.keep(folder, name)
   }
 
   ""

@@ -213,6 +213,87 @@ test "a damaged transaction can only be aborted" (position: u16, bit: u8?) with 
   })
 }
 
+const vest = `
+  for size in 1 to 2 {
+    if not exists [skip/{size}] {
+      [table/{size}/cast_on] = round_nearest(170 + size * 20, 8)
+    }
+  }
+  [table/rows] = exists [table/1/cast_on] + exists [table/2/cast_on]
+  `
+
+const vest_table = "table/1/cast_on = 192\ntable/2/cast_on = 208\ntable/rows = 2\n"
+
+fn begin_script(name: Str, source: Str) {
+  scenarios.write_file("script", source)
+  _ = output("begin {name} script")
+}
+
+// Returns what the keep printed.
+fn keep_script(name: Str, source: Str) -> Text {
+  begin_script(name, source)
+  output("keep {name}")
+}
+
+// The calculation's file is transactions/2.
+fn with_kept_vest(scene: fn()) {
+  with_store(() => {
+    _ = keep_script("vest", vest)
+    scene()
+  })
+}
+
+test "a keep stores and ends a transaction as a commit does" with scenarios {
+  with_store(() => {
+    scenarios.write_file("vest", vest)
+    expect output("begin vest vest") == "began vest: 7 steps\n"
+    expect output("keep vest").lines() == [
+      "reused  line 1: for size in 1 => 1",
+      "reused  line 1: for size to 2 => 2",
+      `reused  line 2, size 1: if not exists [skip/{size}] => 1`,
+      `reused  line 3, size 1: [table/{size}/cast_on] = round_nearest(170 + size * 20, 8) => 192`,
+      `reused  line 2, size 2: if not exists [skip/{size}] => 1`,
+      `reused  line 3, size 2: [table/{size}/cast_on] = round_nearest(170 + size * 20, 8) => 208`,
+      "reused  line 6: [table/rows] = exists [table/1/cast_on] + exists [table/2/cast_on] => 2",
+      "write   table/1/cast_on = 192",
+      "write   table/2/cast_on = 208",
+      "write   table/rows = 2",
+      "kept vest: 7 reused, 0 rerun, 0 new, 0 dropped, 3 writes, 0 removed",
+    ]
+    expect output("list table") == vest_table and output("status") == ""
+    for command in ["keep", "commit", "preview", "steps", "abort"] {
+      expect run_command("db {command} vest") == refusal("no transaction called vest is open")
+    }
+  })
+}
+
+test "a keep that replaces neither reads the old rows nor leaves them" with scenarios {
+  with_store(() => {
+    _ = keep_script("rows", "[row/top] = 1  [row/10] = 2  [row/2] = 3  [row/1] = 4")
+    expect output("set row/3 5") == ""
+    expect keep_script("rows", "[row/1] = exists [row/2] + [row/3]").lines() == [
+      "rerun   line 1: [row/1] = exists [row/2] + [row/3] => 5 (was 6); [row/2] is missing (was 3)",
+      "write   row/1 = 5",
+      "remove  row/2 (was 3)",
+      "remove  row/10 (was 2)",
+      "remove  row/top (was 1)",
+      "kept rows: 0 reused, 1 rerun, 0 new, 0 dropped, 1 write, 3 removed",
+    ]
+    expect output("list row") == "row/1 = 5\nrow/3 = 5\n"
+  })
+}
+
+test "a keep that fails leaves the transaction open, and the calculation as it was" with scenarios {
+  with_kept_vest(() => {
+    begin_script("vest", "[old] = [table/rows]")
+    expect run_command("db keep vest")
+      == refusal("line 1: [old] = [table/rows]: [table/rows] is missing")
+    expect output("status") == "vest\n" and output("list table") == vest_table
+    expect output("abort vest") == ""
+    expect keep_script("vest", "").ends_with(" 0 writes, 3 removed\n")
+  })
+}
+
 table Concurrent | arguments: Str {
   set            | "db set bust 110"
   load           | "db load corrections"
@@ -307,13 +388,14 @@ test "an earlier build's steps have the formulas, inputs and numbers of this one
   })
 }
 
-test "a transaction that an earlier build began is repaired and committed" with scenarios {
+test "a transaction that an earlier build began is repaired, and committed or kept" with scenarios {
+  (command, verb, ending) = each(("commit", "committed", ""), ("keep", "kept", ", 0 removed"))
   with_old_store(() => {
     // Front and back trade numbers, which would look like no change if their inputs traded places.
     scenarios.write_file("corrections", "front = 580\nback = 610\nyarn = 2\nbust/3 = 1100")
     expect output("load corrections") == ""
-    expect output("commit sweater").lines().last()
-      == "committed sweater: 30 reused, 13 rerun, 0 new, 1 dropped, 15 writes"
+    expect output("{command} sweater").lines().last()
+      == "{verb} sweater: 30 reused, 13 rerun, 0 new, 1 dropped, 15 writes{ending}"
     expect output("list table").lines() == [
       "table/1/cast_on = 184",
       "table/1/edge/-1 = 0",

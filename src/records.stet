@@ -45,8 +45,12 @@ fn parse_entry(entry: Str) -> (Str, Int)? {
 pub fn listing(records: Records, below: Str? = none) -> Text {
   var keys = records.keys()
   if below is some(top) { keys.retain(key => key == top or key.starts_with("{top}/")) }
+  in_order(keys).map(key => "{key} = {records[key]}\n").join("")
+}
+
+pub fn in_order(take keys: List<Text>) -> List<Text> {
   keys.sort_by(key => sort_order(key))
-  keys.map(key => "{key} = {records[key]}\n").join("")
+  keys
 }
 
 // Numbers come first, by their values, and then words.

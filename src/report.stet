@@ -1,5 +1,6 @@
 // Describes runs and repairs to the designer, with a line for each step.
 import ./engine { Outcome, Step, StepId, Steps, Stopped, Verdict }
+import ./records { Records }
 import ./script { Formula, Script }
 
 // Lists the steps in the order that they ran, then those that were dropped, then the writes.
@@ -20,6 +21,10 @@ pub fn repair(script: Script, earlier: Steps, outcome: Outcome) -> Text {
 
   for key, value in outcome.writes { text.add("write   {key} = {value}\n") }
   text
+}
+
+pub fn removals(removed: Records) -> Text {
+  records.in_order(removed.keys()).map(key => "remove  {key} (was {removed[key]})\n").join("")
 }
 
 pub fn totals(earlier: Steps, outcome: Outcome) -> Text {

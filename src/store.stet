@@ -1,9 +1,10 @@
-// The store's folder. Its file `catalog` has every record and names the open transactions, and each
-// change replaces that file in one step. So a commit stores its writes and ends its transaction
-// together, and a crash leaves all of that or none of it.
+// The store's folder. Its file `catalog` has every record and names the open transactions and the
+// kept calculations, and each change replaces that file in one step. So a commit stores its writes
+// and ends its transaction together, and a crash leaves all of that or none of it.
 //
-// An open transaction has a numbered file in transactions/. That's saved before the catalog names
-// it, never changed, and removed after the catalog has stopped naming it.
+// An open transaction or a kept calculation has a numbered file in transactions/. That's saved
+// before the catalog names it, never changed, and removed after the catalog has stopped naming it.
+// Only that file has the steps, so their number costs the tester nothing.
 import bytes { Bytes }
 import crc
 import file_trees
@@ -15,11 +16,14 @@ pub data Catalog {
   records: Records = Map(),
   open: Map<Text, Int> = Map(),  // The number of each open transaction's file, by its name.
   last_number: Int = 0,
+  kept: Map<Text, Int> = Map(),     // The number of each kept calculation's file, by its name.
+  owners: Map<Text, Text> = Map(),  // The calculation that owns a record, by the record's key.
 }
 
 Catalog is Bytes { is_saved = true }
 
-// It holds no writes, so there are none that could go stale.
+// It holds no writes, so there are none that could go stale. A kept calculation is saved as one
+// too.
 pub data Transaction { source: Text, steps: Steps }
 Transaction is Bytes { is_saved = true }
 
@@ -73,7 +77,9 @@ fn save_catalog(folder: Path, catalog: Catalog) {
 pub fn change<R: Owned, E>(folder: Path, apply: fn(edit Catalog) -> R fails E) -> R {
   // A transaction's file is only removed once the saved catalog has stopped naming it.
   claim before remove_transaction(_, number) {
-    last save_catalog(_, saved) returned _ and every _, needed in saved.open { needed != number }
+    last save_catalog(_, saved) returned _
+      and every _, needed in saved.open { needed != number }
+      and every _, needed in saved.kept { needed != number }
   } except [apply]
 
   claim never uses io.remove except [remove_transaction, apply]
@@ -109,6 +115,29 @@ pub fn commit_transaction<R: Owned, E>(
   })
 }
 
+// Ends a transaction and keeps its script, with the steps that `apply` returns. That's in the same
+// change as whatever `apply` does to the records.
+pub fn keep_transaction<R: Owned, E>(
+  folder: Path,
+  name: Str,
+  apply: fn(Transaction, edit Catalog) -> (Steps, R) fails E,
+) -> R {
+  change(folder, (edit catalog) => {
+    number = catalog.open.swap_remove(name) else fail StoreError.not_open(name)
+    earlier = load_transaction(folder, number)
+    (steps, answer) = apply(earlier, edit catalog)
+    save_calculation(folder, edit catalog, name, Transaction { source: earlier.source, steps })
+    answer
+  })
+}
+
+// It gets a new file, since the saved catalog needs the old one until it's replaced.
+fn save_calculation(folder: Path, edit catalog: Catalog, name: Str, calculation: Transaction) {
+  catalog.last_number += 1
+  catalog.kept[name] = catalog.last_number
+  save_transaction(folder, catalog.last_number, calculation)
+}
+
 // This doesn't read the transaction's file, so it works even if that's damaged.
 pub fn abort_transaction(folder: Path, name: Str) {
   change(folder, (edit catalog) => {
@@ -141,10 +170,10 @@ fn save_transaction(folder: Path, number: Int, transaction: Transaction) {
   io.save("{folder}/transactions/{number}", encode_file(transaction))
 }
 
-// Removes the files of transactions that have ended, or that crashed as they began.
+// Removes the files that the catalog has stopped naming, or that a crash kept it from naming.
 fn remove_ended(folder: Path, catalog: Catalog) {
   if not io.exists("{folder}/transactions") { return }
-  needed = Set.of(catalog.open.values())
+  needed = Set.of(catalog.open.values() + catalog.kept.values())
   for name in io.list_names("{folder}/transactions") {
     if name.to_int() is some(number) and not needed.has(number) {
       remove_transaction(folder, number)

@@ -1,9 +1,10 @@
-// The commands on transactions. Each returns what it has to print.
+// The commands on transactions and kept calculations. Each returns what it has to print.
 import error
 import io
 import scan
 import system
-import ./engine { Stopped }
+import ./engine { Steps, Stopped }
+import ./ownership
 import ./parser
 import ./records { Records }
 import ./report
@@ -78,6 +79,12 @@ spec fn keeps_others_open(was: Catalog, now: Catalog, name: Str) -> Bool {
   every other: Text { other == name or now.open.get(other) == was.open.get(other) }
 }
 
+pub fn keep(folder: Path, name: Str) -> Text {
+  store.keep_transaction(folder, name, (transaction, edit catalog) => {
+    renew(edit catalog, name, transaction, "kept")
+  })
+}
+
 // Does what a commit would, to a copy of the records that's never saved.
 pub fn preview(folder: Path, name: Str) -> Text {
   claim io.save never called
@@ -105,6 +112,24 @@ fn repair_into(edit stored: Records, transaction: Transaction, heading: Str) -> 
 
   report.repair(script, transaction.steps, outcome)
     + "{heading}: {report.totals(transaction.steps, outcome)}\n"
+}
+
+// Repairs a calculation without the records that it owned, and gives it its writes in their place.
+// Returns its new steps, and what to print.
+fn renew(edit catalog: Catalog, name: Str, earlier: Transaction, verb: Str) -> (Steps, Text) {
+  script = parse(earlier.source)
+  owned = ownership.withdraw(edit catalog, name)
+  outcome = engine.repair(script, catalog.records, earlier.steps) catch stop {
+    fail explain(script, stop)
+  }
+
+  ownership.deposit(edit catalog, name, outcome.writes)
+
+  removed = owned.filter((key, _) => not outcome.writes.has(key))
+  text = report.repair(script, earlier.steps, outcome)
+    + report.removals(removed)
+    + "{verb} {name}: {report.totals(earlier.steps, outcome)}, {removed.size} removed\n"
+  (outcome.steps, text)
 }
 
 fn parse(source: Str) -> Script {
