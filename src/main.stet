@@ -2,6 +2,7 @@
 import cli
 import error
 import io
+import ./ownership
 import ./records
 import ./store
 import ./transactions
@@ -25,6 +26,7 @@ type Command =
   | abort(name: Name)  // end a transaction, and store nothing
   | status  // list the open transactions
   | keep(name: Name)  // commit a transaction, and keep it as a calculation that owns its records
+  | forget(name: Name)  // stop keeping a calculation, and leave its records
 
 type Name = Text where records.is_key_part(it), "must be one word, such as sweater-2"
 
@@ -34,15 +36,19 @@ type RecordKey = Text
 fn run(folder: Path, command: Command) -> Text {
   match command {
     :init => store.create(folder)
-    :set(key, value) => store.change(folder, (edit catalog) => catalog.records[key] = value)
+    :set(key, value) => store.change(folder, (edit catalog) => {
+      ownership.refuse_if_owned(catalog, key)
+      catalog.records[key] = value
+    })
     :load(file) => {
       loaded = records.parse(read_lines(file))
-      store.change(
-        folder,
-        (edit catalog) => for key, value in loaded { catalog.records[key] = value },
-      )
+      store.change(folder, (edit catalog) => {
+        ownership.refuse_if_any_owned(catalog, loaded)
+        for key, value in loaded { catalog.records[key] = value }
+      })
     }
     :remove(key) => store.change(folder, (edit catalog) => {
+      ownership.refuse_if_owned(catalog, key)
       _ = catalog.records.swap_remove(key) else fail no_record(key)
     })
     :get(key) => return "{store.load(folder).records.get(key) else fail no_record(key)}\n"
@@ -54,6 +60,7 @@ fn run(folder: Path, command: Command) -> Text {
     :abort(name) => store.abort_transaction(folder, name)
     :status => return store.load(folder).open.keys().sorted().map(name => "{name}\n").join("")
     :keep(name) => return transactions.keep(folder, name)
+    :forget(name) => store.forget_calculation(folder, name)
   }
 
   ""

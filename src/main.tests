@@ -294,6 +294,71 @@ test "a keep that fails leaves the transaction open, and the calculation as it w
   })
 }
 
+fn owned(key: Str, owner: Str) -> CommandResult {
+  refusal("the record {key} is owned by the kept calculation {owner}")
+}
+
+test "nothing else writes or removes an owned record, even with the same number" with scenarios {
+  with_kept_vest(() => {
+    before = output("list")
+    scenarios.write_file("rows", "bust = 1\ntable/rows = 2")
+    begin_script("hat", "[bust] = 1  [table/rows] = 2")
+    begin_script("vest", "[table/rows] = 2")
+    for command in [
+      "set table/rows 2", "load rows", "remove table/rows", "commit hat", "preview hat", "keep hat",
+      "commit vest",
+    ] {
+      expect run_command("db {command}") == owned("table/rows", "vest")
+    }
+
+    expect output("list") == before and output("status") == "hat\nvest\n"
+  })
+}
+
+test "anyone may read an owned record, and a keep takes over one that nobody owns" with scenarios {
+  with_kept_vest(() => {
+    expect output("get table/rows") == "2\n"
+    _ = keep_script("hat", "[bust] = [table/rows] * 10")
+    expect output("get bust") == "20\n" and run_command("db set bust 1") == owned("bust", "hat")
+
+    // A plain commit under a kept name sees its records, and leaves it kept.
+    begin_script("vest", "[total] = [table/rows] + [bust]")
+    expect output("commit vest").contains("write   total = 22")
+    expect run_command("db remove table/rows") == owned("table/rows", "vest")
+    expect output("set total 0") == ""
+  })
+}
+
+test "a preview shows a keep just if the name is kept" with scenarios {
+  with_kept_vest(() => {
+    begin_script("hat", "[count] = [table/rows]")
+    expect output("preview hat")
+      .ends_with("would commit hat: 1 reused, 0 rerun, 0 new, 0 dropped, 1 write\n")
+    begin_script("vest", "[table/rows] = exists [table/1/cast_on]")
+    previewed = output("preview vest")
+    expect previewed.ends_with(
+      "would keep vest: 0 reused, 1 rerun, 0 new, 0 dropped, 1 write, 2 removed\n"
+    )
+    expect output("list table") == vest_table
+    expect previewed.replace("would keep", "kept") == output("keep vest")
+    expect output("set table/1/cast_on 1") == ""
+  })
+}
+
+test "forgetting leaves ordinary records, and any transaction or other calculation" with scenarios {
+  is_damaged = each(false, true)
+  with_kept_vest(() => {
+    _ = keep_script("hat", "[hat] = 1")
+    begin_script("vest", "")
+    if is_damaged { damage("db/transactions/2", 20, 0) }
+    expect output("forget vest") == "" and output("list table") == vest_table
+    expect output("set table/rows 5") == "" and output("status") == "vest\n"
+    expect run_command("db set hat 2") == owned("hat", "hat")
+    expect scenarios.read_file_bytes("db/transactions/2") is none
+    expect run_command("db forget vest") == refusal("no calculation called vest is kept")
+  })
+}
+
 table Concurrent | arguments: Str {
   set            | "db set bust 110"
   load           | "db load corrections"

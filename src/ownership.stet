@@ -2,6 +2,22 @@
 import ./records { Records }
 import ./store { Catalog }
 
+pub data AlreadyOwned { key: Text, owner: Text }
+
+pub AlreadyOwned is Shown {
+  fn text(self) -> LogLine {
+    "the record {@key} is owned by the kept calculation {@owner}"
+  }
+}
+
+pub fn refuse_if_owned(catalog: Catalog, key: Str) {
+  if catalog.owners.get(key) is some(owner) { fail AlreadyOwned { key, owner } }
+}
+
+pub fn refuse_if_any_owned(catalog: Catalog, writes: Records) {
+  for key, _ in writes { refuse_if_owned(catalog, key) }
+}
+
 // Takes a calculation's records out of the catalog, and returns them.
 pub fn withdraw(edit catalog: Catalog, name: Str) -> Records {
   var owned = Records()

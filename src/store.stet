@@ -33,6 +33,7 @@ pub type StoreError =
   | damaged(file: Text)
   | not_open(name: Text)
   | already_open(name: Text)
+  | not_kept(name: Text)
 
 pub StoreError is Shown {
   fn text(self) -> LogLine {
@@ -42,6 +43,7 @@ pub StoreError is Shown {
       :damaged(file) => "the store's file {file} is damaged, or was written by a later version"
       :not_open(name) => "no transaction called {name} is open"
       :already_open(name) => "a transaction called {name} is already open"
+      :not_kept(name) => "no calculation called {name} is kept"
     }
   }
 }
@@ -107,11 +109,11 @@ pub fn open_transaction(folder: Path, name: Str, transaction: Transaction) {
 pub fn commit_transaction<R: Owned, E>(
   folder: Path,
   name: Str,
-  apply: fn(Transaction, edit Records) -> R fails E,
+  apply: fn(Transaction, edit Catalog) -> R fails E,
 ) -> R {
   change(folder, (edit catalog) => {
     number = catalog.open.swap_remove(name) else fail StoreError.not_open(name)
-    apply(load_transaction(folder, number), edit catalog.records)
+    apply(load_transaction(folder, number), edit catalog)
   })
 }
 
@@ -145,12 +147,20 @@ pub fn abort_transaction(folder: Path, name: Str) {
   })
 }
 
-// Returns an open transaction, and the records as they are now.
-pub fn inspect_transaction(folder: Path, name: Str) -> (Transaction, Records) {
+// The catalog says who owns what, so this too works even if the calculation's file is damaged.
+pub fn forget_calculation(folder: Path, name: Str) {
+  change(folder, (edit catalog) => {
+    _ = catalog.kept.swap_remove(name) else fail StoreError.not_kept(name)
+    catalog.owners.retain((_, owner) => owner != name)
+  })
+}
+
+// Returns an open transaction, and the catalog as it is now.
+pub fn inspect_transaction(folder: Path, name: Str) -> (Transaction, Catalog) {
   _lock = lock(folder, shared: true)  // Otherwise a commit could remove its file meanwhile.
   catalog = load(folder)
   number = catalog.open.get(name) else fail StoreError.not_open(name)
-  (load_transaction(folder, number), catalog.records)
+  (load_transaction(folder, number), catalog)
 }
 
 fn load_transaction(folder: Path, number: Int) -> Transaction {

@@ -6,7 +6,6 @@ import system
 import ./engine { Steps, Stopped }
 import ./ownership
 import ./parser
-import ./records { Records }
 import ./report
 import ./script { Script, evaluate }
 import ./store { Catalog, Transaction }
@@ -69,8 +68,8 @@ pub fn commit(folder: Path, name: Str) -> Text {
     last store.load_transaction returned saved and identical(repaired, saved)
   }
 
-  store.commit_transaction(folder, name, (transaction, edit stored) => {
-    repair_into(edit stored, transaction, "committed {name}")
+  store.commit_transaction(folder, name, (transaction, edit catalog) => {
+    repair_into(edit catalog, transaction, "committed {name}")
   })
 }
 
@@ -85,14 +84,19 @@ pub fn keep(folder: Path, name: Str) -> Text {
   })
 }
 
-// Does what a commit would, to a copy of the records that's never saved.
+// Does what a commit would, to a copy of the catalog that's never saved. If the name is kept too,
+// it does what a keep would.
 pub fn preview(folder: Path, name: Str) -> Text {
   claim io.save never called
   claim never uses files except [files.read, io.lock]
 
   (transaction, snapshot) = store.inspect_transaction(folder, name)
   var scratch = copy snapshot
-  repair_into(edit scratch, transaction, "would commit {name}")
+  if scratch.kept.has(name) {
+    renew(edit scratch, name, transaction, "would keep").1
+  } else {
+    repair_into(edit scratch, transaction, "would commit {name}")
+  }
 }
 
 pub fn steps(folder: Path, name: Str) -> Text {
@@ -100,15 +104,17 @@ pub fn steps(folder: Path, name: Str) -> Text {
   report.feeds(parse(transaction.source), transaction.steps)
 }
 
-fn repair_into(edit stored: Records, transaction: Transaction, heading: Str) -> Text {
+fn repair_into(edit catalog: Catalog, transaction: Transaction, heading: Str) -> Text {
   // Only the repair calculates, and it's given all of the saved steps to reuse.
   claim never uses evaluate except [engine.commit]
   claim before engine.commit(_, _, earlier) { identical(earlier, transaction.steps) }
 
   script = parse(transaction.source)
-  outcome = engine.commit(script, edit stored, transaction.steps) catch stop {
+  outcome = engine.commit(script, edit catalog.records, transaction.steps) catch stop {
     fail explain(script, stop)
   }
+
+  ownership.refuse_if_any_owned(catalog, outcome.writes)
 
   report.repair(script, transaction.steps, outcome)
     + "{heading}: {report.totals(transaction.steps, outcome)}\n"
@@ -123,6 +129,7 @@ fn renew(edit catalog: Catalog, name: Str, earlier: Transaction, verb: Str) -> (
     fail explain(script, stop)
   }
 
+  ownership.refuse_if_any_owned(catalog, outcome.writes)
   ownership.deposit(edit catalog, name, outcome.writes)
 
   removed = owned.filter((key, _) => not outcome.writes.has(key))
