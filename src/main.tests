@@ -359,6 +359,40 @@ test "forgetting leaves ordinary records, and any transaction or other calculati
   })
 }
 
+fn feeds_on_itself(step: Str, key: Str) -> CommandResult {
+  refusal("{step}: a kept calculation can't read [{key}] before it writes it")
+}
+
+test "a calculation that feeds on itself can be committed, but not kept" with scenarios {
+  (source, step, key) = each(
+    ("[bust] = [bust] + 1", "line 1: [bust] = [bust] + 1", "bust"),
+    ("was = [bust]  [bust] = was", "line 1: was = [bust]", "bust"),
+    ("if not exists [a] \{ [a] = 1 }", "line 1: if not exists [a]", "a"),
+    ("unused = 0 and [a]  [a] = 1", "line 1: unused = 0 and [a]", "a"),
+    (
+      `for i in 1 to 2 { next = i + 1  [a/{i}] = exists [a/{next}] }`,
+      `line 1, i 1: [a/{i}] = exists [a/{next}]`,
+      "a/2",
+    ),
+  )
+  with_store(() => {
+    begin_script("tally", source)
+    expect run_command("db keep tally") == feeds_on_itself(step, key)
+    expect output("list") == "bust = 100\nrepeat = 8\n"
+    expect output("commit tally").contains("write   {key} = ")
+  })
+}
+
+test "a calculation may read what it has written, or what it never writes" with scenarios {
+  with_store(() => {
+    _ = keep_script("sums", `[a] = 1  [a] = [a] + 1  if [bust] < 0 { [bust] = 0 }`)
+    expect output("list") == "a = 2\nbust = 100\nrepeat = 8\n"
+    begin_script("sums", "[a] = exists [a]")
+    expect run_command("db {each("preview", "keep")} sums")
+      == feeds_on_itself("line 1: [a] = exists [a]", "a")
+  })
+}
+
 table Concurrent | arguments: Str {
   set            | "db set bust 110"
   load           | "db load corrections"

@@ -1,5 +1,7 @@
 // Which records a kept calculation owns, and what it may write.
+import ./engine { Outcome, StepId, Steps }
 import ./records { Records }
+import ./script { Script }
 import ./store { Catalog }
 
 pub data AlreadyOwned { key: Text, owner: Text }
@@ -16,6 +18,31 @@ pub fn refuse_if_owned(catalog: Catalog, key: Str) {
 
 pub fn refuse_if_any_owned(catalog: Catalog, writes: Records) {
   for key, _ in writes { refuse_if_owned(catalog, key) }
+}
+
+// A step had this record as an input, and the run only wrote it in that step or later.
+pub data Feedback { id: StepId, key: Text }
+
+// Repairs a calculation whose own records have been withdrawn, and fails if it can't be kept.
+pub fn repair(script: Script, others: Catalog, earlier: Steps) -> Outcome {
+  proved require script.is_numbered()
+
+  outcome = engine.repair(script, others.records, earlier)
+  refuse_if_any_owned(others, outcome.writes)
+  refuse_feedback(script, outcome)
+  outcome
+}
+
+// An input with no feeder came from the store, so the run hadn't written it yet.
+fn refuse_feedback(script: Script, outcome: Outcome) {
+  for id, step in outcome.steps {
+    for position, input in script.formulas[id.formula].inputs {
+      if input is :record(pattern) and step.feeders[position] is none {
+        key = engine.filled_key(pattern, step.inputs[..position])
+        if outcome.writes.has(key) { fail Feedback { id, key } }
+      }
+    }
+  }
 }
 
 // Takes a calculation's records out of the catalog, and returns them.

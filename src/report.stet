@@ -1,5 +1,6 @@
 // Describes runs and repairs to the designer, with a line for each step.
 import ./engine { Outcome, Step, StepId, Steps, Stopped, Verdict }
+import ./ownership { Feedback }
 import ./records { Records }
 import ./script { Formula, Script }
 
@@ -61,6 +62,10 @@ pub fn stopped(script: Script, stop: Stopped) -> Text {
   }
 
   "{label(script, stop.id)}: {reason}"
+}
+
+pub fn feedback(script: Script, found: Feedback) -> Text {
+  "{label(script, found.id)}: a kept calculation can't read [{found.key}] before it writes it"
 }
 
 fn label(script: Script, id: StepId) -> Text {

@@ -4,7 +4,7 @@ import io
 import scan
 import system
 import ./engine { Steps, Stopped }
-import ./ownership
+import ./ownership { AlreadyOwned, Feedback }
 import ./parser
 import ./report
 import ./script { Script, evaluate }
@@ -125,11 +125,14 @@ fn repair_into(edit catalog: Catalog, transaction: Transaction, heading: Str) ->
 fn renew(edit catalog: Catalog, name: Str, earlier: Transaction, verb: Str) -> (Steps, Text) {
   script = parse(earlier.source)
   owned = ownership.withdraw(edit catalog, name)
-  outcome = engine.repair(script, catalog.records, earlier.steps) catch stop {
-    fail explain(script, stop)
+  outcome = ownership.repair(script, catalog, earlier.steps) catch e {
+    match e {
+      Stopped(stop) => fail explain(script, stop)
+      Feedback(found) => fail refusal(report.feedback(script, found))
+      AlreadyOwned(conflict) => fail conflict
+    }
   }
 
-  ownership.refuse_if_any_owned(catalog, outcome.writes)
   ownership.deposit(edit catalog, name, outcome.writes)
 
   removed = owned.filter((key, _) => not outcome.writes.has(key))
