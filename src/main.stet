@@ -26,6 +26,7 @@ type Command =
   | abort(name: Name)  // end a transaction, and store nothing
   | status  // list the open transactions
   | keep(name: Name)  // commit a transaction, and keep it as a calculation that owns its records
+  | refresh(name: Name)  // repair a kept calculation, store its writes and list its steps
   | forget(name: Name)  // stop keeping a calculation, and leave its records
 
 type Name = Text where records.is_key_part(it), "must be one word, such as sweater-2"
@@ -60,6 +61,7 @@ fn run(folder: Path, command: Command) -> Text {
     :abort(name) => store.abort_transaction(folder, name)
     :status => return store.load(folder).open.keys().sorted().map(name => "{name}\n").join("")
     :keep(name) => return transactions.keep(folder, name)
+    :refresh(name) => return transactions.refresh(folder, name)
     :forget(name) => store.forget_calculation(folder, name)
   }
 

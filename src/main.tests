@@ -393,6 +393,66 @@ test "a calculation may read what it has written, or what it never writes" with 
   })
 }
 
+test "a refresh follows a correction, and removes the rows of a size that's gone" with scenarios {
+  with_kept_vest(() => {
+    expect output("set skip/2 1") == ""
+    expect output("refresh vest").lines() == [
+      "reused  line 1: for size in 1 => 1",
+      "reused  line 1: for size to 2 => 2",
+      `reused  line 2, size 1: if not exists [skip/{size}] => 1`,
+      `reused  line 3, size 1: [table/{size}/cast_on] = round_nearest(170 + size * 20, 8) => 192`,
+      `rerun   line 2, size 2: if not exists [skip/{size}] => 0 (was 1); [skip/2] is 1 (was missing)`,
+      "rerun   line 6: [table/rows] = exists [table/1/cast_on] + exists [table/2/cast_on] => 1 (was 2); [table/2/cast_on] is missing (was 208)",
+      `dropped line 3, size 2: [table/{size}/cast_on] = round_nearest(170 + size * 20, 8) (was 208)`,
+      "write   table/1/cast_on = 192",
+      "write   table/rows = 1",
+      "remove  table/2/cast_on (was 208)",
+      "refreshed vest: 4 reused, 2 rerun, 0 new, 1 dropped, 2 writes, 1 removed",
+    ]
+    expect run_command("db set table/1/cast_on 200") == owned("table/1/cast_on", "vest")
+    expect output("list table") == "table/1/cast_on = 192\ntable/rows = 1\n"
+    expect output("refresh vest")
+      .ends_with(": 6 reused, 0 rerun, 0 new, 0 dropped, 2 writes, 0 removed\n")
+  })
+}
+
+test "a refresh that fails changes nothing, so the next is compared with the keep" with scenarios {
+  with_store(() => {
+    _ = keep_script("sweater", sweater)
+    _ = keep_script("hat", "[table/darts] = 0")
+    before = output("list table")
+    expect output("set bust 120") == ""
+    expect run_command("db refresh sweater") == owned("table/darts", "hat")
+    expect output("remove bust") == ""
+    expect run_command("db refresh sweater")
+      == refusal("line 1: count = round_up([bust], [repeat]): [bust] is missing")
+    expect output("list table") == before and output("set bust 100") == ""
+    expect output("refresh sweater")
+      .ends_with(": 4 reused, 0 rerun, 0 new, 0 dropped, 2 writes, 0 removed\n")
+  })
+}
+
+test "a refresh fails once a correction makes the calculation feed on itself" with scenarios {
+  with_store(() => {
+    _ = keep_script("cap", `if [bust] > 110 { [bust] = 110 }`)
+    expect output("set bust 120") == ""
+    expect run_command("db refresh cap") == feeds_on_itself("line 1: if [bust] > 110", "bust")
+  })
+}
+
+test "a refresh runs the kept script, and not a transaction of the same name" with scenarios {
+  with_kept_vest(() => {
+    begin_script("vest", "[table/rows] = 0")
+    _ = output("refresh vest")
+    expect output("list table") == vest_table and output("status") == "vest\n"
+    _ = output("keep vest")
+    _ = output("refresh vest")
+    expect output("list table") == "table/rows = 0\n"
+    begin_script("hat", "")
+    expect run_command("db refresh hat") == refusal("no calculation called hat is kept")
+  })
+}
+
 table Concurrent | arguments: Str {
   set            | "db set bust 110"
   load           | "db load corrections"

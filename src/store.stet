@@ -126,18 +126,36 @@ pub fn keep_transaction<R: Owned, E>(
 ) -> R {
   change(folder, (edit catalog) => {
     number = catalog.open.swap_remove(name) else fail StoreError.not_open(name)
-    earlier = load_transaction(folder, number)
-    (steps, answer) = apply(earlier, edit catalog)
-    save_calculation(folder, edit catalog, name, Transaction { source: earlier.source, steps })
-    answer
+    keep_from_file(folder, edit catalog, name, number, apply)
   })
 }
 
-// It gets a new file, since the saved catalog needs the old one until it's replaced.
-fn save_calculation(folder: Path, edit catalog: Catalog, name: Str, calculation: Transaction) {
+// Gives a kept calculation the steps that `apply` returns, in the same way.
+pub fn refresh_calculation<R: Owned, E>(
+  folder: Path,
+  name: Str,
+  apply: fn(Transaction, edit Catalog) -> (Steps, R) fails E,
+) -> R {
+  change(folder, (edit catalog) => {
+    number = catalog.kept.get(name) else fail StoreError.not_kept(name)
+    keep_from_file(folder, edit catalog, name, number, apply)
+  })
+}
+
+// The new steps get a new file, since the saved catalog needs the old one until it's replaced.
+fn keep_from_file<R: Owned, E>(
+  folder: Path,
+  edit catalog: Catalog,
+  name: Str,
+  number: Int,
+  apply: fn(Transaction, edit Catalog) -> (Steps, R) fails E,
+) -> R {
+  earlier = load_transaction(folder, number)
+  (steps, answer) = apply(earlier, edit catalog)
   catalog.last_number += 1
   catalog.kept[name] = catalog.last_number
-  save_transaction(folder, catalog.last_number, calculation)
+  save_transaction(folder, catalog.last_number, Transaction { source: earlier.source, steps })
+  answer
 }
 
 // This doesn't read the transaction's file, so it works even if that's damaged.

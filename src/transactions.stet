@@ -84,6 +84,12 @@ pub fn keep(folder: Path, name: Str) -> Text {
   })
 }
 
+pub fn refresh(folder: Path, name: Str) -> Text {
+  store.refresh_calculation(folder, name, (calculation, edit catalog) => {
+    renew(edit catalog, name, calculation, "refreshed")
+  })
+}
+
 // Does what a commit would, to a copy of the catalog that's never saved. If the name is kept too,
 // it does what a keep would.
 pub fn preview(folder: Path, name: Str) -> Text {
