@@ -21,12 +21,13 @@ type Command =
   | list(key: RecordKey?)  // print all the records, or those at or below a key
   | begin(name: Name, script: cli.File)  // run a script, and keep it open as a transaction
   | steps(name: Name)  // list a transaction's steps, and what fed each one
-  | preview(name: Name)  // list what a commit would do now, and store nothing
+  | preview(name: Name)  // list what a commit would do now, or a keep if the name is kept
   | commit(name: Name)  // repair a transaction, store its writes and list its steps
   | abort(name: Name)  // end a transaction, and store nothing
   | status  // list the open transactions
   | keep(name: Name)  // commit a transaction, and keep it as a calculation that owns its records
   | refresh(name: Name)  // repair a kept calculation, store its writes and list its steps
+  | check(name: Name?)  // say which kept calculations are stale, or list what a refresh would do
   | forget(name: Name)  // stop keeping a calculation, and leave its records
 
 type Name = Text where records.is_key_part(it), "must be one word, such as sweater-2"
@@ -62,6 +63,8 @@ fn run(folder: Path, command: Command) -> Text {
     :status => return store.load(folder).open.keys().sorted().map(name => "{name}\n").join("")
     :keep(name) => return transactions.keep(folder, name)
     :refresh(name) => return transactions.refresh(folder, name)
+    :check(some(name)) => return transactions.check(folder, name)
+    :check(none) => return transactions.check_all(folder)
     :forget(name) => store.forget_calculation(folder, name)
   }
 

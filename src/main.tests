@@ -395,7 +395,7 @@ test "a calculation may read what it has written, or what it never writes" with 
 
 test "a refresh follows a correction, and removes the rows of a size that's gone" with scenarios {
   with_kept_vest(() => {
-    expect output("set skip/2 1") == ""
+    expect output("set skip/2 1") == "" and output("check") == "vest stale\n"
     expect output("refresh vest").lines() == [
       "reused  line 1: for size in 1 => 1",
       "reused  line 1: for size to 2 => 2",
@@ -450,6 +450,76 @@ test "a refresh runs the kept script, and not a transaction of the same name" wi
     expect output("list table") == "table/rows = 0\n"
     begin_script("hat", "")
     expect run_command("db refresh hat") == refusal("no calculation called hat is kept")
+  })
+}
+
+test "check says how each calculation stands, in the order of status" with scenarios {
+  with_store(() => {
+    expect output("check") == ""
+    _ = keep_script("9", "[count] = round_up([bust], [repeat])")
+    _ = keep_script("Z", `if [bust] < 110 { [plain] = 1 }`)
+    _ = keep_script("10", "[half] = [count] / 2")
+    for (correction, report) in [
+      ("bust 101", "10 current\n9 current\nZ current\n"),  // This is rounded away.
+      ("bust 120", "10 current\n9 stale\nZ stale\n"),
+      ("repeat 0", "10 current\n9 fails\nZ stale\n"),
+      ("repeat 8", "10 current\n9 stale\nZ stale\n"),
+    ] {
+      expect output("set {correction}") == "" and output("check") == report
+    }
+
+    _ = output("refresh 9")
+    expect output("check") == "10 stale\n9 current\nZ stale\n"
+  })
+}
+
+test "a refresh that would only take a record over leaves a calculation current" with scenarios {
+  with_store(() => {
+    _ = keep_script("darts", `if [bust] > 110 { [darts] = 2 }`)
+    expect output("set bust 120") == "" and output("check") == "darts stale\n"
+    expect output("set darts 2") == "" and output("check") == "darts current\n"
+    _ = keep_script("hat", "[darts] = 2")
+    expect output("check") == "darts fails\nhat current\n"
+  })
+}
+
+test "checking one calculation lists what its refresh will, and stores nothing" with scenarios {
+  with_kept_vest(() => {
+    expect output("set skip/2 1") == ""
+    checked = output("check vest")
+    expect checked.lines().last()
+      == "would refresh vest: 4 reused, 2 rerun, 0 new, 1 dropped, 2 writes, 1 removed"
+    expect output("list table") == vest_table
+    expect checked.replace("would refresh", "refreshed") == output("refresh vest")
+    expect run_command("db check hat") == refusal("no calculation called hat is kept")
+  })
+}
+
+test "a damaged calculation fails, and still owns its records until it's replaced" (
+  position: u16,
+  bit: u8?,
+) with scenarios {
+  with_kept_vest(() => {
+    _ = keep_script("wrap", "[wrap] = [table/rows]")
+    damage("db/transactions/2", position, bit)
+    expect output("check") == "vest fails\nwrap current\n"
+    for command in ["check", "refresh"] {
+      expect run_command("db {command} vest")
+        == refusal("the store's file transactions/2 is damaged, or was written by a later version")
+    }
+
+    expect run_command("db set table/rows 2") == owned("table/rows", "vest")
+    expect keep_script("vest", "[table/rows] = 2").ends_with(" 1 write, 2 removed\n")
+    expect output("check") == "vest current\nwrap current\n"
+  })
+}
+
+test "a calculation whose file is gone fails, and the tester never needs it" with scenarios {
+  with_kept_vest(() => {
+    scenarios.main_host().edit_disk(disk => _ = disk.files.swap_remove("db/transactions/2"))
+    expect output("check") == "vest fails\n" and run_command("db refresh vest").exit_code == 1
+    expect output("set bust 1") == "" and output("get table/rows") == "2\n"
+    expect output("forget vest") == "" and output("check") == ""
   })
 }
 

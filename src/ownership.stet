@@ -45,6 +45,32 @@ fn refuse_feedback(script: Script, outcome: Outcome) {
   }
 }
 
+pub table Standing | word: Str {
+  current          | "current"
+  stale            | "stale"
+  failing          | "fails"
+}
+
+// Says what a refresh would do to the records. It puts back what it withdraws, so that checking
+// many calculations doesn't take a copy of the whole catalog for each.
+pub fn standing(script: Script, edit catalog: Catalog, name: Str, earlier: Steps) -> Standing {
+  proved require script.is_numbered()
+
+  owned = withdraw(edit catalog, name)
+  answer = standing_without(script, catalog, owned, earlier)
+  deposit(edit catalog, name, owned)
+  answer
+}
+
+fn standing_without(script: Script, others: Catalog, owned: Records, earlier: Steps) -> Standing {
+  proved require script.is_numbered()
+
+  writes = (repair(script, others, earlier) catch _ { return :failing }).writes
+  removes = owned.any((key, _) => not writes.has(key))
+  changes = writes.any((key, value) => (owned.get(key) else others.records.get(key)) != value)
+  if removes or changes { :stale } else { :current }
+}
+
 // Takes a calculation's records out of the catalog, and returns them.
 pub fn withdraw(edit catalog: Catalog, name: Str) -> Records {
   var owned = Records()

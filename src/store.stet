@@ -181,6 +181,35 @@ pub fn inspect_transaction(folder: Path, name: Str) -> (Transaction, Catalog) {
   (load_transaction(folder, number), catalog)
 }
 
+// Returns a kept calculation, and the catalog as it is now.
+pub fn inspect_calculation(folder: Path, name: Str) -> (Transaction, Catalog) {
+  _lock = lock(folder, shared: true)
+  catalog = load(folder)
+  number = catalog.kept.get(name) else fail StoreError.not_kept(name)
+  (load_transaction(folder, number), catalog)
+}
+
+// The files of the kept calculations, by name. They're decoded later and one at a time, since that
+// would hold the lock for longer, and takes far more memory.
+pub type KeptFiles { contents: Map<Text, List<u8>> }
+
+// Returns none if its file is damaged, or couldn't be read.
+pub fn KeptFiles.calculation(self, name: Str) -> Transaction? {
+  decode_file<Transaction>(try @contents.get(name))
+}
+
+// Returns all the kept calculations, and the catalog as it is now.
+pub fn inspect_calculations(folder: Path) -> (KeptFiles, Catalog) {
+  _lock = lock(folder, shared: true)
+  catalog = load(folder)
+  var contents = Map<Text, List<u8>>()
+  for name, number in catalog.kept {
+    contents[name] = io.read("{folder}/transactions/{number}") catch _ { continue }
+  }
+
+  (KeptFiles { contents }, catalog)
+}
+
 fn load_transaction(folder: Path, number: Int) -> Transaction {
   claim if succeeds {
     last io.read returned contents and identical(decode_file<Transaction>(contents), some(result))

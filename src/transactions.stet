@@ -4,11 +4,11 @@ import io
 import scan
 import system
 import ./engine { Steps, Stopped }
-import ./ownership { AlreadyOwned, Feedback }
+import ./ownership { AlreadyOwned, Feedback, Standing }
 import ./parser
 import ./report
 import ./script { Script, evaluate }
-import ./store { Catalog, Transaction }
+import ./store { Catalog, KeptFiles, Transaction }
 
 // The script runs on a snapshot and holds no lock, so a long one keeps no tester waiting.
 pub fn begin(folder: Path, name: Str, source: Str) -> Text {
@@ -103,6 +103,35 @@ pub fn preview(folder: Path, name: Str) -> Text {
   } else {
     repair_into(edit scratch, transaction, "would commit {name}")
   }
+}
+
+// Does what a refresh would, to a copy of the catalog that's never saved.
+pub fn check(folder: Path, name: Str) -> Text {
+  claim io.save never called
+  claim never uses files except [files.read, io.lock]
+
+  (calculation, snapshot) = store.inspect_calculation(folder, name)
+  var scratch = copy snapshot
+  renew(edit scratch, name, calculation, "would refresh").1
+}
+
+pub fn check_all(folder: Path) -> Text {
+  claim io.save never called
+  claim never uses files except [files.read, io.lock]
+
+  (files, snapshot) = store.inspect_calculations(folder)
+  var scratch = copy snapshot, text = ""
+  for name in snapshot.kept.keys().sorted() {
+    text.add("{name} {standing(files, edit scratch, name).word}\n")
+  }
+
+  text
+}
+
+fn standing(files: KeptFiles, edit catalog: Catalog, name: Str) -> Standing {
+  calculation = files.calculation(name) else return :failing
+  script = parse(calculation.source) catch _ { return :failing }
+  ownership.standing(script, edit catalog, name, calculation.steps)
 }
 
 pub fn steps(folder: Path, name: Str) -> Text {
