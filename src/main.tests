@@ -1,5 +1,6 @@
 // These tests run the real main on a simulated machine.
 import server/scenarios { CommandResult, check_all_or_nothing, check_concurrent, run_command }
+import ./keeping_model
 import ./model
 
 // Runs a command on the store `db`, which has to succeed, and returns what it printed.
@@ -708,5 +709,126 @@ test "overlapping transactions store what fresh runs at their commits would" (se
       expect records.parse(output("list")) == plain.stored
       expect output("status").lines().join(" ") == plain.open.keys().sorted().join(" ")
     }
+  })
+}
+
+// Gives random commands to both the program and the model of keeping, and notes what it meets.
+type Trial {
+  generator: model.Generator,
+  plain: keeping_model.Store = keeping_model.Store {},
+  met: List<Text> = [],
+}
+
+// The command has to fail just if the model does, and otherwise end its output as the model says.
+fn Trial.compare(
+  edit self,
+  command: Str,
+  preview: Str?,
+  act: fn(edit keeping_model.Store) -> Text fails keeping_model.Refusal,
+) {
+  previewed = preview.map(arguments => run_command("db {arguments}"))
+  outcome = run_command("db {command}")
+  if previewed is some(shown) {
+    expect shown.exit_code == outcome.exit_code and shown.stderr == outcome.stderr
+    expect shown.stdout.cut_last(':').1 == outcome.stdout.cut_last(':').1
+  }
+
+  ending = act(edit @plain) catch reason {
+    expect outcome.exit_code == 1 and outcome.stdout == ""
+    expect outcome.stderr.contains("is owned by") == (reason is :owned)
+    expect outcome.stderr.contains("before it writes it") == (reason is :feeds_on_itself)
+    @met.push("{command.cut(' ').0} {reason}")
+    return
+  }
+
+  expect outcome.exit_code == 0 and outcome.stdout.trim_end().ends_with(ending)
+  if outcome.stdout.contains("remove  ") { @met.push("{command.cut(' ').0} removes") }
+}
+
+fn Trial.compare_change(
+  edit self,
+  command: Str,
+  act: fn(edit keeping_model.Store) fails keeping_model.Refusal,
+) {
+  @compare(command, none, (edit plain) => {
+    act(edit plain)
+    ""
+  })
+}
+
+// A script never writes the measurements, or nearly all would feed on themselves.
+fn Trial.begin(edit self, name: Text) {
+  @generator.tables_written = [name, "both"]
+  @generator.tables_tested = ["rare", "hat", "vest", "both"]
+  lines = @generator.script()
+  scenarios.write_file("script", model.source(lines))
+  @compare_change("begin {name} script", (edit plain) => plain.begin(name, lines))
+}
+
+fn Trial.end(edit self, name: Text) {
+  command = @generator.pick(["keep", "keep", "keep", "commit"])
+  is_previewed = @plain.kept.has(name) == (command == "keep")
+  preview: Text? = if is_previewed { "preview {name}" } else { none }
+  @compare("{command} {name}", preview, (edit plain) => {
+    if command == "keep" { plain.keep(name) } else { plain.commit(name) }
+  })
+
+  if @plain.open.has(name) {
+    @compare_change("abort {name}", (edit plain) => plain.abort(name))
+  }
+}
+
+// Loads new measurements, and then tries to change a row of a table or a measurement.
+fn Trial.correct(edit self, name: Text) {
+  var corrected = Map<Text, Int>()
+  @generator.correct(edit corrected)
+  scenarios.write_file("corrections", records.listing(corrected))
+  expect output("load corrections") == ""
+  for key, value in corrected { @plain.set(key, value) }
+
+  key = "{@generator.pick([name, name, "t"])}/{@generator.pick(["-1", "0", "1"])}"
+  match @generator.pick(["set", "remove"]) {
+    "set" => @compare_change("set {key} 1", (edit plain) => plain.set(key, 1))
+    else => @compare_change("remove {key}", (edit plain) => plain.remove(key))
+  }
+}
+
+fn Trial.step(edit self) {
+  name = @generator.pick(["hat", "vest"])
+  match @generator.below(20) {
+    0 => @compare_change("forget {name}", (edit plain) => plain.forget(name))
+    1..=5 => @correct(name)
+    6..=11 => @compare("refresh {name}", "check {name}", (edit plain) => plain.refresh(name))
+    else => if @plain.open.has(name) { @end(name) } else { @begin(name) }
+  }
+
+  expect records.parse(output("list")) == @plain.stored
+  expect output("status").lines().join(" ") == @plain.open.keys().sorted().join(" ")
+  standings = @plain.kept.keys().sorted().map(kept => "{kept} {@plain.standing(kept)}")
+  expect output("check").lines().join(", ") == standings.join(", ")
+  @met.extend(standings)
+}
+
+// Returns the kinds of things that it met.
+fn compare_with_keeping_model(seed: u64, steps: Int) -> List<Text> {
+  expect output("init") == ""
+  var trial = Trial { generator: model.Generator(seed) }
+  trial.correct("hat")
+  for _ in 0..steps { trial.step() }
+  trial.met
+}
+
+test "kept calculations do what their model does" (seed: u64) with scenarios {
+  scenarios.run(main, autostart: false, () => _ = compare_with_keeping_model(seed, 30))
+}
+
+test "a long run beside the model meets every refusal, removal and standing" with scenarios {
+  set_time_limit(120s)
+  scenarios.run(main, autostart: false, () => {
+    met = compare_with_keeping_model(1, 2000)
+    refusals = "set owned,remove owned,commit owned,keep owned,refresh owned,refresh stuck"
+    feeding = "keep feeds_on_itself,refresh feeds_on_itself"
+    others = "keep removes,refresh removes,hat current,hat stale,hat fails"
+    for kind in "{refusals},{feeding},{others}".split(',') { expect met.has(kind) }
   })
 }

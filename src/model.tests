@@ -27,7 +27,12 @@ const variables: List<Text> = ["a", "b", "c"]
 const comparisons: List<Text> = ["==", "!=", "<", "<=", ">", ">="]
 const roundings: List<Text> = ["round_down", "round_up", "round_nearest"]
 
-pub type Generator { rng: random.Rng, formulas: Int = 0 }
+pub type Generator {
+  rng: random.Rng,
+  formulas: Int = 0,
+  pub tables_written: List<Text> = tables,
+  pub tables_tested: List<Text> = tables + ["rare"],  // These are for `exists`.
+}
 
 pub fn Generator.new(seed: u64) -> Generator { Generator { rng: random.new(seed) } }
 
@@ -43,7 +48,7 @@ fn Generator.block(edit self, names: [Text], depth: Int) -> List<Line> {
   for _ in 0..1 + @rng.below(depth + 2) {
     lines.push(match @rng.below(if depth > 0 { 6 } else { 4 }) {
       0 | 1 => :set(@pick(variables), @small_calculation(names))
-      2 | 3 => :write(@pick(tables), @pick(names), @small_calculation(names))
+      2 | 3 => :write(@pick(@tables_written), @pick(names), @small_calculation(names))
       4 => @branch(names, depth)
       else => {
         counter = "i{depth}"
@@ -101,10 +106,12 @@ fn Generator.leaf(edit self, names: [Text]) -> Term {
   match if names.is_empty() { 0 } else { @rng.below(10) } {
     0 | 1 => :literal(@rng.below(19) - 9)
     2..=4 => :variable(@pick(names))
-    5 => :exists(@pick(tables + ["rare"]), @pick(names))
+    5 => :exists(@pick(@tables_tested), @pick(names))
     else => :lookup(@pick(tables), @pick(names))
   }
 }
+
+pub fn Generator.below(edit self, limit: Int) -> Int { @rng.below(limit) }
 
 pub fn Generator.pick(edit self, words: [Text]) -> Text { words[@rng.below(words.size)] }
 
@@ -198,6 +205,7 @@ pub fn Step.numbers_seen(self) -> List<(Text, Int?)> {
 pub data Interpreter {
   stored: Map<Text, Int>,
   written: List<Text> = [],
+  first_writes: Map<Text, Size> = Map(),  // The step that first wrote each record, as in [t/1].
   values: Map<Text, Int> = Map(),
   feeders: Map<Text, Size> = Map(),
   counters: List<Text> = [],
@@ -223,6 +231,7 @@ fn Interpreter.block(edit self, lines: [Line], under: Size?) {
         @stored[key] = @step(line.heading(), value, under, in_key: [:variable(name)])
         @feeders["[{key}]"] = position
         @written.push_unique(key)
+        _ = @first_writes.get_or_insert("[{key}]", position)
       }
       :when(test, yes, no) => {
         @block(if @step(line.heading(), test, under) != 0 { yes } else { no }, position)
