@@ -584,6 +584,42 @@ test "whatever fails, a commit is stored whole and once, or not at all" with sce
   })
 }
 
+// The vest is kept and stale, and another script for it is open, in transactions/3.
+fn with_stale_vest(scene: fn()) {
+  with_kept_vest(() => {
+    begin_script("vest", "[table/rows] = 0  [table/plain] = [bust]")
+    expect output("set skip/2 1") == ""
+    scene()
+  })
+}
+
+// The last of these shows the kept script and steps, and what it owns.
+const kept_state: List<Text> = whole_state + ["db check", "db check vest"]
+
+test "whatever fails, writes, removals and steps are kept together or not at all" with scenarios {
+  command = each("db keep vest", "db refresh vest", "db forget vest")
+  with_stale_vest(() => {
+    // A fault may leave the old files, and a refresh that's run again saves under the next number.
+    numbered = List.filled_by(6, number => "db/transactions/{number}")
+    check_all_or_nothing(command, reads: kept_state, ignored_files: numbered)
+  })
+}
+
+test "a calculation is kept, refreshed or checked as if nothing ran at the same time"
+    with scenarios {
+  first = each("db keep vest", "db refresh vest", "db check", "db check vest", "db preview vest")
+  second = each("db remove skip/2", "db set table/plain 1", "db refresh vest", "db forget vest")
+  with_stale_vest(() => check_concurrent(first, second, reads: kept_state))
+}
+
+test "a change beside a keep never gets at a record that the keep has taken" with scenarios {
+  change = each("db set table/plain 1", "db commit hat", "db keep hat")
+  with_stale_vest(() => {
+    begin_script("hat", "[table/plain] = 1")
+    check_concurrent(change, "db keep vest", reads: kept_state)
+  })
+}
+
 test "an ended transaction's file is never used, and the next change removes it" with scenarios {
   with_open_sweater(() => {
     left_over = scenarios.read_file_bytes("db/transactions/1") else panic("it's open")

@@ -39,3 +39,30 @@ awk -v n=$sizes 'BEGIN {
 # Only the corrected sizes, which end in 00, had anything worked out again.
 [ "$(grep -c '^rerun   line 2,' report)" -eq $((sizes / 100)) ]
 [ "$(grep -E '^(rerun|new|dropped) ' report | grep -cvE 'size [0-9]+00:')" -eq 0 ]
+
+# The same table is kept. Then the largest tenth of the sizes goes, and the corrections are undone.
+"$PROGRAM" db begin sweater script > /dev/null
+"$PROGRAM" db keep sweater > /dev/null
+[ "$("$PROGRAM" db check)" = 'sweater current' ]
+"$PROGRAM" db load measurements
+"$PROGRAM" db set sizes $((sizes * 9 / 10))
+[ "$("$PROGRAM" db check)" = 'sweater stale' ]
+"$PROGRAM" db refresh sweater > report
+[ "$("$PROGRAM" db check)" = 'sweater current' ]
+[ "$(grep -c '^rerun   line 2,' report)" -eq $((sizes * 9 / 1000)) ]
+
+# It leaves just what a commit to a new store does.
+"$PROGRAM" new init
+"$PROGRAM" new load measurements
+"$PROGRAM" new set sizes $((sizes * 9 / 10))
+"$PROGRAM" new begin sweater script > /dev/null
+"$PROGRAM" new commit sweater > /dev/null
+"$PROGRAM" new list > expected
+"$PROGRAM" db list | cmp expected -
+
+# The catalog is all that a set or a get reads, and a million kept steps don't make it larger.
+echo 'for row in 1 to 1000000 { stitches = row * 2 }' > script
+"$PROGRAM" small init
+"$PROGRAM" small begin rows script > /dev/null
+"$PROGRAM" small keep rows > /dev/null
+[ "$(wc -c < small/catalog)" -lt 100 ]
