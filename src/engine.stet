@@ -43,16 +43,35 @@ pub spec fn has_fresh_writes(script: Script, was: Records, now: Records) -> Bool
 
 // Whether these are the steps that a fresh run takes on these records.
 pub spec fn is_run_of(script: Script, stored: Records, steps: Steps) -> Bool {
-  fresh.run(script, stored) is some(end) and are_recorded(end.steps, steps)
+  fresh.run(script, stored) is some(end) and are_recorded(script, end.steps, steps)
 }
 
 // Whether `steps` has just the steps that were taken, in order, with their inputs and numbers.
-spec fn are_recorded(taken: [fresh.Step], steps: Steps) -> Bool {
+spec fn are_recorded(script: Script, taken: [fresh.Step], steps: Steps) -> Bool {
   entries = steps.entry_list()
   entries.size == taken.size and every at in 0..taken.size {
     is_id_of(entries[at].key, taken[at])
       and entries[at].value.inputs == taken[at].inputs
       and entries[at].value.value == taken[at].value
+      and shows_lookups(script, entries[at].value, taken[at])
+  }
+}
+
+// Whether the records that have no feeder are just those that the step looked up in the store.
+spec fn shows_lookups(script: Script, step: Step, taken: fresh.Step) -> Bool {
+  script.formulas.get(taken.formula) is some(formula)
+    and formula.inputs.size == step.inputs.size == step.feeders.size == taken.lookups.size
+    and every at, input in formula.inputs { taken.lookups[at] == unfed_key(input, step, at) }
+}
+
+pub spec fn unfed_key(input: Input, step: Step, at: Int) -> Text? {
+  if input is :record(pattern)
+      and 0 <= at < step.inputs.size
+      and at < step.feeders.size
+      and step.feeders[at] is none {
+    key_of(pattern, step.inputs[..at])
+  } else {
+    none
   }
 }
 
@@ -309,13 +328,14 @@ fn Run.step(edit self, given: Given, place: Place, formula: Size) -> Step {
   }
 
   id = StepId { formula, counters: place.counters }
-  (inputs, feeders) = @gather(given.stored, given.script.formulas[formula].inputs)
+  (inputs, feeders, lookups) = @gather(given.stored, given.script.formulas[formula].inputs)
   expr = given.script.formulas[formula].expr
   (value, verdict) = reuse_or_evaluate(given.earlier.get(id), expr, inputs) catch fault {
     fail Stopped { id, inputs, fault }
   }
 
-  @taken = proof_only(@taken + [fresh.Step { formula, counters: place.counters, inputs, value }])
+  @taken =
+    proof_only(@taken + [fresh.Step { formula, counters: place.counters, inputs, lookups, value }])
   step = Step { inputs, feeders, under: place.under, value, verdict }
   @steps[id] = step
   step
@@ -330,27 +350,38 @@ fn reuse_or_evaluate(earlier: read Step?, expr: Expr, inputs: [Int?]) -> (Int, V
 }
 
 // Finds each input's number, and the step that gave it. A run sees its own writes.
-fn Run.gather(self, stored: Records, inputs: [Input]) -> (List<Int?>, List<Size?>) {
+fn Run.gather(
+  self,
+  stored: Records,
+  inputs: [Input],
+) -> (List<Int?>, List<Size?>, ProofOnly<List<Text?>>) {
   claim result.0 == fresh.values_of(inputs, stored, @state())
+  claim @are_feeders(inputs, result.0, result.1)
+  claim result.2 == fresh.lookups_of(inputs, result.0, @state())
 
   var values = List<Int?>(), feeders = List<Size?>()
+  spec var lookups: List<Text?> = []
   for at, input in inputs {
     invariant values == fresh.values_of(inputs[..at], stored, @state())
+    invariant @are_feeders(inputs[..at], values, feeders)
+    invariant lookups == fresh.lookups_of(inputs[..at], values, @state())
 
     match input {
       :variable(name) => {
         values.push(@variables.get(name))
         feeders.push(@setters.get(name))
+        spec lookups += [none]
       }
       :record(pattern) => {
         key = filled_key(pattern, values)
         values.push(@writes.get(key) else stored.get(key))
         feeders.push(@writers.get(key))
+        spec lookups += [if @writes.has(key) { none } else { some(key) }]
       }
     }
   }
 
-  (values, feeders)
+  (values, feeders, proof_only(lookups))
 }
 
 pub fn filled_key(pattern: KeyPattern, values: [Int?]) -> Text {
@@ -385,11 +416,21 @@ spec fn Run.state(self) -> fresh.State {
   fresh.State { variables: SpecMap.of(@variables), writes: SpecMap.of(@writes), steps: @taken }
 }
 
+// Whether each record among the inputs is fed by the step that last wrote it, if there's one.
+spec fn Run.are_feeders(self, inputs: [Input], values: List<Int?>, feeders: List<Size?>) -> Bool {
+  inputs.size == values.size == feeders.size and every at, input in inputs {
+    if input is :record(pattern) {
+      key_of(pattern, values[..at]) is some(key) and feeders[at] == @writers.get(key)
+    }
+  }
+}
+
 spec fn Run.is_sound(self, given: Given) -> Bool {
   are_sound(given.script, given.earlier)
     and are_sound(given.script, @steps)
     and have_true_verdicts(given.earlier, @steps)
-    and if fresh.are_distinct(@taken) { are_recorded(@taken, @steps) }
+    and if fresh.are_distinct(@taken) { are_recorded(given.script, @taken, @steps) }
+    and every key: Text { @writers.has(key) == @writes.has(key) }
 }
 
 spec fn Run.is_at(self, given: Given, end: fresh.State?) -> Bool {

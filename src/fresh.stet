@@ -5,10 +5,16 @@ import ./arithmetic
 import ./records { Records }
 import ./script { Expr, Input, Link, Script, Statement, are_numbered, formula_count, key_of }
 
-part distinct_steps
+part distinct_steps, same_lookups
 
 // One formula, worked out for one value of each loop's counter.
-pub spec data Step { formula: Int, counters: List<Int>, inputs: List<Int?>, value: Int }
+pub spec data Step {
+  formula: Int,
+  counters: List<Int>,
+  inputs: List<Int?>,
+  lookups: List<Text?>,  // The key of each input that's a record which the run hadn't yet written.
+  value: Int,
+}
 
 pub spec data State { variables: SpecMap<Text, Int>, writes: SpecMap<Text, Int>, steps: List<Step> }
 
@@ -98,7 +104,34 @@ pub spec fn step_of(
 
   formula = try script.formulas.get(position)
   inputs = values_of(formula.inputs, stored, state)
-  Step { formula: position, counters, inputs, value: try value_of(formula.expr, inputs) }
+  lookups = lookups_of(formula.inputs, inputs, state)
+  Step { formula: position, counters, inputs, lookups, value: try value_of(formula.expr, inputs) }
+}
+
+pub spec fn lookups_of(inputs: [Input], values: [Int?], state: State) -> [Text?] {
+  require inputs.size == values.size <= Size.max_items(), all_fit(values)
+  claim result.size == inputs.size
+  claim every at in 0..inputs.size { result[at] == lookup_of(inputs[at], values[..at], state) }
+
+  range_list(0, inputs.size).map(at => lookup_of(inputs[at], values[..at], state))
+}
+
+pub spec fn lookup_of(input: Input, before: [Int?], state: State) -> Text? {
+  require before.size <= Size.max_items(), all_fit(before)
+
+  :record(pattern) = input else return none
+  key = try key_of(pattern, before)
+  if state.writes.has(key) { none } else { key }
+}
+
+// Whether some step has this record as an input, and the run hadn't written it before that step.
+pub spec fn State.has_looked_up(self, key: Text) -> Bool {
+  any step in @steps { step.lookups.has(key) }
+}
+
+// Whether a step has as an input a record that the run first writes in that step or later.
+pub spec fn State.feeds_on_itself(self) -> Bool {
+  any key: Text { @has_looked_up(key) and @writes.has(key) }
 }
 
 pub spec fn values_of(inputs: [Input], stored: Records, state: State) -> [Int?] {
