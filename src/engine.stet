@@ -66,7 +66,7 @@ spec fn shows_lookups(script: Script, step: Step, taken: fresh.Step) -> Bool {
 
 pub spec fn unfed_key(input: Input, step: Step, at: Int) -> Text? {
   if input is :record(pattern)
-      and 0 <= at < step.inputs.size
+      and 0 <= at <= step.inputs.size
       and at < step.feeders.size
       and step.feeders[at] is none {
     key_of(pattern, step.inputs[..at])
@@ -84,7 +84,7 @@ spec fn is_unchanged(earlier: Steps, id: StepId, inputs: [Int?]) -> Bool {
   earlier.get(id) is some(step) and step.inputs == inputs
 }
 
-spec fn have_true_verdicts(earlier: Steps, steps: Steps) -> Bool {
+pub spec fn have_true_verdicts(earlier: Steps, steps: Steps) -> Bool {
   every id, step in steps {
     (step.verdict is :reused) == is_unchanged(earlier, id, step.inputs)
       and (step.verdict is :new) == (not earlier.has(id))
@@ -410,6 +410,23 @@ pub proof fn no_step_is_forgotten(
   }
 
   claim outcome.has_dropped(id) == (not outcome.steps.has(id))
+}
+
+// Whether an input that has no feeder is among the writes.
+pub spec fn Outcome.shows_feedback(self, script: Script) -> Bool {
+  any id, step in @steps {
+    script.formulas.get(id.formula) is some(formula) and any at, input in formula.inputs {
+      unfed_key(input, step, at) is some(key) and @writes.has(key)
+    }
+  }
+}
+
+pub proof fn steps_show_feedback(script: Script, stored: Records, outcome: Outcome) {
+  claim if is_run_of(script, stored, outcome.steps)
+      and fresh.run(script, stored) is some(end)
+      and identical(SpecMap.of(outcome.writes), end.writes) {
+    outcome.shows_feedback(script) == end.feeds_on_itself()
+  }
 }
 
 spec fn Run.state(self) -> fresh.State {

@@ -1,8 +1,46 @@
 // Which records a kept calculation owns, and what it may write.
 import ./engine { Outcome, StepId, Steps }
+import ./fresh
 import ./records { Records }
 import ./script { Script }
 import ./store { Catalog }
+
+// The records that a calculation doesn't own.
+pub spec fn others_of(catalog: Catalog, name: Str) -> Records {
+  claim every key: Text {
+    result.get(key) == if catalog.owners.get(key) == name { none } else { catalog.records.get(key) }
+  }
+
+  catalog.records.filter((key, _) => catalog.owners.get(key) != name)
+}
+
+// A fresh run without the calculation's own records, or none if a keep or a refresh has to fail.
+pub spec fn allowed_run(script: Script, catalog: Catalog, name: Str) -> fresh.State? {
+  end = try fresh.run(script, others_of(catalog, name))
+  trespasses = any key, owner in catalog.owners { owner != name and end.writes.has(key) }
+  if trespasses or end.feeds_on_itself() { none } else { end }
+}
+
+// Whether a refresh would succeed, and add, change and remove no record.
+pub spec fn is_current(script: Script, catalog: Catalog, name: Str) -> Bool {
+  allowed_run(script, catalog, name) is some(end) and every key: Text {
+    catalog.records.get(key) == (end.writes.get(key) else others_of(catalog, name).get(key))
+  }
+}
+
+// Whether the calculation now owns just these records, in place of those that it had. Any other
+// record is as it was, and has the owner that it had.
+pub spec fn has_replaced(was: Catalog, now: Catalog, name: Str, owned: SpecMap<Text, Int>) -> Bool {
+  every key: Text {
+    if owned.has(key) {
+      now.records.get(key) == owned.get(key) and now.owners.get(key) == name
+    } else if was.owners.get(key) == name {
+      not now.records.has(key) and not now.owners.has(key)
+    } else {
+      now.records.get(key) == was.records.get(key) and now.owners.get(key) == was.owners.get(key)
+    }
+  }
+}
 
 pub data AlreadyOwned { key: Text, owner: Text }
 
@@ -13,10 +51,14 @@ pub AlreadyOwned is Shown {
 }
 
 pub fn refuse_if_owned(catalog: Catalog, key: Str) {
+  claim fails == catalog.owners.has(key)
+
   if catalog.owners.get(key) is some(owner) { fail AlreadyOwned { key, owner } }
 }
 
 pub fn refuse_if_any_owned(catalog: Catalog, writes: Records) {
+  claim fails == any key, _ in writes { catalog.owners.has(key) }
+
   for key, _ in writes { refuse_if_owned(catalog, key) }
 }
 
@@ -27,7 +69,28 @@ pub data Feedback { id: StepId, key: Text }
 pub fn repair(script: Script, others: Catalog, earlier: Steps) -> Outcome {
   proved require script.is_numbered()
 
+  claim if engine.are_sound(script, earlier) {
+    match fresh.run(script, others.records) {
+      some(end) => {
+        succeeds == is_allowed(end, others)
+          and if succeeds { identical(SpecMap.of(result.writes), end.writes) }
+      }
+      none => fails
+    }
+  }
+
+  claim if engine.are_sound(script, earlier) and succeeds {
+    engine.is_run_of(script, others.records, result.steps)
+      and engine.are_sound(script, result.steps)
+      and engine.have_true_verdicts(earlier, result.steps)
+  }
+
+  claim if succeeds {
+    every key, _ in result.writes { not others.owners.has(key) }
+  }
+
   outcome = engine.repair(script, others.records, earlier)
+  proof engine.steps_show_feedback(script, others.records, outcome)
   refuse_if_any_owned(others, outcome.writes)
   refuse_feedback(script, outcome)
   outcome
@@ -35,6 +98,8 @@ pub fn repair(script: Script, others: Catalog, earlier: Steps) -> Outcome {
 
 // An input with no feeder came from the store, so the run hadn't written it yet.
 fn refuse_feedback(script: Script, outcome: Outcome) {
+  claim fails == outcome.shows_feedback(script)
+
   for id, step in outcome.steps {
     for position, input in script.formulas[id.formula].inputs {
       if input is :record(pattern) and step.feeders[position] is none {
@@ -56,7 +121,15 @@ pub table Standing | word: Str {
 pub fn standing(script: Script, edit catalog: Catalog, name: Str, earlier: Steps) -> Standing {
   proved require script.is_numbered()
 
+  claim if engine.are_sound(script, earlier) {
+    (result is :failing) == (allowed_run(script, old catalog, name) is none)
+      and (result is :current) == is_current(script, old catalog, name)
+  }
+
+  claim catalog == old catalog
+
   owned = withdraw(edit catalog, name)
+  proof after_withdrawal(script, old catalog, catalog, name)
   answer = standing_without(script, catalog, owned, earlier)
   deposit(edit catalog, name, owned)
   answer
@@ -64,6 +137,19 @@ pub fn standing(script: Script, edit catalog: Catalog, name: Str, earlier: Steps
 
 fn standing_without(script: Script, others: Catalog, owned: Records, earlier: Steps) -> Standing {
   proved require script.is_numbered()
+  proved require every key, _ in owned { not others.records.has(key) }
+
+  claim if engine.are_sound(script, earlier) {
+    if fresh.run(script, others.records) is some(end) and is_allowed(end, others) {
+      result is not :failing
+        and (result is :current) == every key: Text {
+          (owned.get(key) else others.records.get(key))
+            == (end.writes.get(key) else others.records.get(key))
+        }
+    } else {
+      result is :failing
+    }
+  }
 
   writes = (repair(script, others, earlier) catch _ { return :failing }).writes
   removes = owned.any((key, _) => not writes.has(key))
@@ -73,21 +159,109 @@ fn standing_without(script: Script, others: Catalog, owned: Records, earlier: St
 
 // Takes a calculation's records out of the catalog, and returns them.
 pub fn withdraw(edit catalog: Catalog, name: Str) -> Records {
+  claim has_replaced(old catalog, catalog, name, SpecMap())
+  claim every key: Text {
+    result.has(key) == ((old catalog).owners.get(key) == name)
+      and if result.has(key) { result.get(key) == (old catalog).records.get(key) }
+  }
+
+  claim identical(catalog, Catalog {
+    ..old catalog,
+    records: catalog.records,
+    owners: catalog.owners,
+  })
+
   var owned = Records()
   for key, owner in catalog.owners {
+    invariant every other: Text {
+      if (old catalog).owners.get(other) == name and not _rest.has(other) {
+        owned.has(other)
+          and owned.get(other) == (old catalog).records.get(other)
+          and not catalog.records.has(other)
+      } else {
+        not owned.has(other) and catalog.records.get(other) == (old catalog).records.get(other)
+      }
+    }
+
     if owner == name {
       owned[key] = catalog.records.swap_remove(key) else panic("an owned record exists")
     }
   }
 
-  for key, _ in owned { catalog.owners.swap_remove(key) }
+  for key, _ in owned {
+    invariant every other: Text {
+      catalog.owners.get(other)
+        == if owned.has(other) and not _rest.has(other) {
+          none
+        } else {
+          (old catalog).owners.get(other)
+        }
+    }
+
+    catalog.owners.swap_remove(key)
+  }
+
   owned
 }
 
 // Puts records in the catalog, as a calculation's own.
 pub fn deposit(edit catalog: Catalog, name: Str, owned: Records) {
+  claim every key: Text {
+    catalog.records.get(key) == (owned.get(key) else (old catalog).records.get(key))
+      and if owned.has(key) {
+        catalog.owners.get(key) == name
+      } else {
+        catalog.owners.get(key) == (old catalog).owners.get(key)
+      }
+  }
+
+  claim identical(catalog, Catalog {
+    ..old catalog,
+    records: catalog.records,
+    owners: catalog.owners,
+  })
+
   for key, value in owned {
     catalog.records[key] = value
     catalog.owners[key] = name
   }
+}
+
+// The rest is only for the proofs.
+
+// Whoever replaces a calculation's records with those of its allowed run leaves it current.
+pub proof fn a_replacement_is_current(script: Script, was: Catalog, now: Catalog, name: Str) {
+  claim if allowed_run(script, was, name) is some(end)
+      and has_replaced(was, now, name, end.writes) {
+    is_current(script, now, name) and identical(allowed_run(script, now, name), some(end))
+  }
+
+  fresh.depends_only_on_lookups(script, others_of(was, name), others_of(now, name))
+}
+
+// Whether a run may be kept, once the calculation's own records have been withdrawn.
+pub spec fn is_allowed(end: fresh.State, others: Catalog) -> Bool {
+  not end.feeds_on_itself() and every key, _ in others.owners { not end.writes.has(key) }
+}
+
+// Once a calculation's records have been withdrawn, a run on the rest is the one that counts.
+pub proof fn after_withdrawal(script: Script, was: Catalog, others: Catalog, name: Str) {
+  require has_replaced(was, others, name, SpecMap())
+  claim if fresh.run(script, others.records) is some(end) and is_allowed(end, others) {
+    identical(allowed_run(script, was, name), some(end))
+  } else {
+    allowed_run(script, was, name) is none
+  }
+
+  runs_alike(script, others.records, others_of(was, name))
+}
+
+// The order of the records doesn't matter.
+proof fn runs_alike(script: Script, one: Records, other: Records) {
+  claim if every key: Text { one.get(key) == other.get(key) } {
+    identical(fresh.run(script, one), fresh.run(script, other))
+  }
+
+  fresh.depends_only_on_lookups(script, one, other)
+  fresh.depends_only_on_lookups(script, other, one)
 }
