@@ -47,7 +47,7 @@ pub spec fn is_run_of(script: Script, stored: Records, steps: Steps) -> Bool {
 }
 
 // Whether `steps` has just the steps that were taken, in order, with their inputs and numbers.
-spec fn are_recorded(script: Script, taken: [fresh.Step], steps: Steps) -> Bool {
+pub spec fn are_recorded(script: Script, taken: [fresh.Step], steps: Steps) -> Bool {
   entries = steps.entry_list()
   entries.size == taken.size and every at in 0..taken.size {
     is_id_of(entries[at].key, taken[at])
@@ -146,6 +146,7 @@ pub fn repair(script: Script, stored: Records, earlier: Steps) -> Outcome {
 
   // Only `Run.step` calculates, and it claims never to do so for unchanged inputs.
   claim never uses evaluate except [Run.step]
+  claim before Run.step(_, given, _, _) { identical(given.earlier, earlier) }
 
   proof fresh.takes_each_step_once(script, stored)
   var state = Run {}
@@ -160,12 +161,21 @@ pub fn commit(script: Script, edit stored: Records, earlier: Steps) -> Outcome {
   claim if are_sound(script, earlier) {
     if succeeds {
       has_fresh_writes(script, old stored, stored)
+        and fresh.run(script, old stored) is some(end)
+        and identical(SpecMap.of(result.writes), end.writes)
     } else {
       fresh.run(script, old stored) is none
     }
   }
 
   claim if fails { identical(stored, old stored) }
+
+  // Even with steps that aren't sound, it changes no record but those that it lists.
+  claim if succeeds {
+    every key: Text {
+      result.writes.has(key) or stored.get(key) == (old stored).get(key)
+    }
+  }
 
   // It lists the steps of a fresh run, each under what really happened to it.
   claim if are_sound(script, earlier) and succeeds {

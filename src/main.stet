@@ -4,7 +4,7 @@ import error
 import io
 import ./ownership
 import ./records
-import ./store
+import ./store { Catalog }
 import ./transactions
 
 // Keeps whole numbers in a folder, and repairs calculations on them that have gone stale.
@@ -35,7 +35,40 @@ type Name = Text where records.is_key_part(it), "must be one word, such as sweat
 type RecordKey = Text
   where records.is_key(it), "must be like body/3/bust, with no leading zeros in a number"
 
+// Only its owner's keep or refresh changes an owned record, and only those or `forget` release it.
+spec fn respects_owners(command: Command, was: Catalog, now: Catalog) -> Bool {
+  every key, owner in was.owners {
+    match command {
+      :keep(name) | :refresh(name) if name == owner => true
+      :forget(name) if name == owner =>
+        now.records.get(key) == was.records.get(key) and not now.owners.has(key)
+      else => now.records.get(key) == was.records.get(key) and now.owners.get(key) == owner
+    }
+  }
+}
+
+// A calculation stays kept, with the same script and steps, until a command names it.
+spec fn respects_kept(command: Command, was: Catalog, now: Catalog) -> Bool {
+  every kept, number in was.kept {
+    match command {
+      :keep(name) | :refresh(name) if name == kept => now.kept.has(kept)
+      :forget(name) if name == kept => not now.kept.has(kept)
+      else => now.kept.get(kept) == number
+    }
+  }
+}
+
 fn run(folder: Path, command: Command) -> Text {
+  // `init` reads no catalog, and only saves one in an empty folder.
+  claim before store.save_catalog(_, now) {
+    command is :init
+      or (last store.load returned was
+        and respects_owners(command, was, now)
+        and respects_kept(command, was, now))
+  }
+
+  claim never uses io.save except [store.save_catalog, store.save_transaction]
+
   match command {
     :init => store.create(folder)
     :set(key, value) => store.change(folder, (edit catalog) => {

@@ -42,6 +42,13 @@ pub spec fn has_replaced(was: Catalog, now: Catalog, name: Str, owned: SpecMap<T
   }
 }
 
+// Every record that another calculation owned has the number and the owner that it had.
+pub spec fn only_changes_own(was: Catalog, now: Catalog, name: Str) -> Bool {
+  every key, owner in was.owners {
+    owner == name or (now.records.get(key) == was.records.get(key) and now.owners.get(key) == owner)
+  }
+}
+
 pub data AlreadyOwned { key: Text, owner: Text }
 
 pub AlreadyOwned is Shown {

@@ -4,6 +4,7 @@ import io
 import scan
 import system
 import ./engine { Steps, Stopped }
+import ./fresh
 import ./ownership { AlreadyOwned, Feedback, Standing }
 import ./parser
 import ./report
@@ -62,6 +63,10 @@ pub fn commit(folder: Path, name: Str) -> Text {
       }
   }
 
+  claim before store.save_catalog(_, now) {
+    last store.load returned was and spares_calculations(was, now)
+  }
+
   // Nothing is calculated but the repair of the transaction as it was loaded.
   claim never uses evaluate except [repair_into]
   claim before repair_into(_, repaired, _) {
@@ -78,16 +83,92 @@ spec fn keeps_others_open(was: Catalog, now: Catalog, name: Str) -> Bool {
   every other: Text { other == name or now.open.get(other) == was.open.get(other) }
 }
 
+// The same calculations are kept and own the same records, and none of those has changed.
+spec fn spares_calculations(was: Catalog, now: Catalog) -> Bool {
+  identical(now.kept, was.kept)
+    and identical(now.owners, was.owners)
+    and every key, _ in was.owners { now.records.get(key) == was.records.get(key) }
+}
+
 pub fn keep(folder: Path, name: Str) -> Text {
+  // One save ends the transaction, and keeps it with a fresh run's writes, removals and steps.
+  claim store.save_catalog.calls.size <= 1
+  claim if succeeds { store.save_catalog returned _ }
+  claim before store.save_catalog(_, now) {
+    not now.open.has(name)
+      and last store.load returned was
+      and keeps_others_open(was, now, name)
+      and last store.load_transaction(_, number) returned earlier
+      and was.open.get(name) == number
+      and last store.save_transaction(_, new_number, saved) returned _
+      and names_new_file(was, now, name, new_number)
+      and saved.source == earlier.source
+      and parser.parse(earlier.source) returns script
+      and is_renewal(script, was, now, name, earlier.steps, saved.steps)
+  }
+
+  claim never uses evaluate except [renew]
+  claim before renew(_, _, repaired, _) {
+    last store.load_transaction returned saved and identical(repaired, saved)
+  }
+
   store.keep_transaction(folder, name, (transaction, edit catalog) => {
     renew(edit catalog, name, transaction, "kept")
   })
 }
 
 pub fn refresh(folder: Path, name: Str) -> Text {
+  // One save stores a fresh run's writes, removals and steps, and leaves the transactions alone.
+  claim store.save_catalog.calls.size <= 1
+  claim if succeeds { store.save_catalog returned _ }
+  claim before store.save_catalog(_, now) {
+    last store.load returned was
+      and identical(now.open, was.open)
+      and last store.load_transaction(_, number) returned earlier
+      and was.kept.get(name) == number
+      and last store.save_transaction(_, new_number, saved) returned _
+      and names_new_file(was, now, name, new_number)
+      and saved.source == earlier.source
+      and parser.parse(earlier.source) returns script
+      and is_renewal(script, was, now, name, earlier.steps, saved.steps)
+  }
+
+  // Nothing is calculated but the repair of the calculation as it was loaded.
+  claim never uses evaluate except [renew]
+  claim before renew(_, _, repaired, _) {
+    last store.load_transaction returned saved and identical(repaired, saved)
+  }
+
   store.refresh_calculation(folder, name, (calculation, edit catalog) => {
     renew(edit catalog, name, calculation, "refreshed")
   })
+}
+
+// The calculation is kept in the next file, and every other is kept just as it was.
+spec fn names_new_file(was: Catalog, now: Catalog, name: Str, number: Int) -> Bool {
+  number == was.last_number + 1
+    and now.last_number == number
+    and now.kept.get(name) == number
+    and every other: Text { other == name or now.kept.get(other) == was.kept.get(other) }
+}
+
+// The calculation got the writes and the steps of a fresh run without its records, and is current.
+spec fn is_renewal(
+  script: Script,
+  was: Catalog,
+  now: Catalog,
+  name: Str,
+  earlier: Steps,
+  steps: Steps,
+) -> Bool {
+  if engine.are_sound(script, earlier) {
+    ownership.allowed_run(script, was, name) is some(end)
+      and ownership.has_replaced(was, now, name, end.writes)
+      and ownership.is_current(script, now, name)
+      and engine.are_recorded(script, end.steps, steps)
+      and engine.are_sound(script, steps)
+      and engine.have_true_verdicts(earlier, steps)
+  }
 }
 
 // Does what a commit would, to a copy of the catalog that's never saved. If the name is kept too,
@@ -140,6 +221,13 @@ pub fn steps(folder: Path, name: Str) -> Text {
 }
 
 fn repair_into(edit catalog: Catalog, transaction: Transaction, heading: Str) -> Text {
+  // It only fails if a fresh run would, or would write an owned record.
+  claim if parser.parse(transaction.source) returns script
+      and engine.are_sound(script, transaction.steps)
+      and fresh.run(script, (old catalog).records) is some(end) {
+    fails == any key, _ in (old catalog).owners { end.writes.has(key) }
+  }
+
   // Only the repair calculates, and it's given all of the saved steps to reuse.
   claim never uses evaluate except [engine.commit]
   claim before engine.commit(_, _, earlier) { identical(earlier, transaction.steps) }
@@ -158,8 +246,28 @@ fn repair_into(edit catalog: Catalog, transaction: Transaction, heading: Str) ->
 // Repairs a calculation without the records that it owned, and gives it its writes in their place.
 // Returns its new steps, and what to print.
 fn renew(edit catalog: Catalog, name: Str, earlier: Transaction, verb: Str) -> (Steps, Text) {
+  claim if parser.parse(earlier.source) returns script {
+    if succeeds {
+      is_renewal(script, old catalog, catalog, name, earlier.steps, result.0)
+    } else if engine.are_sound(script, earlier.steps) {
+      ownership.allowed_run(script, old catalog, name) is none
+    }
+  }
+
+  claim if succeeds { ownership.only_changes_own(old catalog, catalog, name) }
+  claim identical(catalog, Catalog {
+    ..old catalog,
+    records: catalog.records,
+    owners: catalog.owners,
+  })
+
+  // Only `Run.step` calculates, and it's always shown all of the saved steps.
+  claim never uses evaluate except [engine.repair]
+  claim before engine.repair(_, _, steps) { identical(steps, earlier.steps) }
+
   script = parse(earlier.source)
   owned = ownership.withdraw(edit catalog, name)
+  proof ownership.after_withdrawal(script, old catalog, catalog, name)
   outcome = ownership.repair(script, catalog, earlier.steps) catch e {
     match e {
       Stopped(stop) => fail explain(script, stop)
@@ -169,6 +277,7 @@ fn renew(edit catalog: Catalog, name: Str, earlier: Transaction, verb: Str) -> (
   }
 
   ownership.deposit(edit catalog, name, outcome.writes)
+  proof ownership.a_replacement_is_current(script, old catalog, catalog, name)
 
   removed = owned.filter((key, _) => not outcome.writes.has(key))
   text = report.repair(script, earlier.steps, outcome)
