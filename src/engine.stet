@@ -372,6 +372,7 @@ fn Run.gather(
   var values = List<Int?>(), feeders = List<Size?>()
   spec var lookups: List<Text?> = []
   for at, input in inputs {
+    // Each list is right for the inputs so far.
     invariant values == fresh.values_of(inputs[..at], stored, @state())
     invariant @are_feeders(inputs[..at], values, feeders)
     invariant lookups == fresh.lookups_of(inputs[..at], values, @state())

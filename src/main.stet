@@ -47,7 +47,7 @@ spec fn respects_owners(command: Command, was: Catalog, now: Catalog) -> Bool {
   }
 }
 
-// A calculation stays kept, with the same script and steps, until a command names it.
+// A calculation stays kept, with the same script and steps, until its own keep, refresh or forget.
 spec fn respects_kept(command: Command, was: Catalog, now: Catalog) -> Bool {
   every kept, number in was.kept {
     match command {
