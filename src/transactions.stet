@@ -63,8 +63,9 @@ pub fn commit(folder: Path, name: Str) -> Text {
       }
   }
 
+  // It saves nothing if it would write an owned record.
   claim before store.save_catalog(_, now) {
-    last store.load returned was and spares_calculations(was, now)
+    repair_into returned _ and last store.load returned was and spares_calculations(was, now)
   }
 
   // Nothing is calculated but the repair of the transaction as it was loaded.
