@@ -1,18 +1,17 @@
 # Notes
 
 ## Open questions about the spec
-- **May two kept calculations feed each other?** Yes. The ticket's rule on feeding is about one run, and anyone may read an owned record. So if each reads what the other writes, refreshing one can leave the other stale for ever.
-- **Is a calculation stale if all that's wrong is that it reads a stale one?** No. `check` judges each on today's records, so it turns stale once the other has been refreshed.
+- **What should `refresh` with no name do if calculations feed each other and never settle?** It fails, names them and changes nothing, since storing them would leave one stale and break rule 8. It can't tell "never" from "very late", so it gives up after a round for each calculation and 1,000 more. `refresh NAME` still works on each.
 
 ## Rules that must always hold
 1. A commit writes exactly the whole numbers that a fresh run at that moment would write.
 2. A step whose inputs are unchanged is never recalculated, by a commit, a keep or a refresh.
 3. Writes from a branch that is no longer taken never reach the store.
-4. The size table is stored whole or not at all, and only once, whatever crashes. A keep's or a refresh's writes, removals and steps are stored together.
+4. The size table is stored whole or not at all, and only once, whatever crashes. A keep's or a refresh's writes, removals and steps are stored together. `refresh` with no name refreshes all the calculations or none.
 5. A correction that was acknowledged is never lost, even if it's made during a commit, a keep or a refresh.
 6. The list of steps tells the truth: each step is in it once, under what really happened to it.
 7. A stitch count is never silently wrong: rounding lands on a whole repeat, and a number that's too large or a file that's damaged is an error.
-8. After a keep or a refresh, a calculation is current, and its records are exactly what a fresh run without them would write.
+8. After a keep or a refresh, a calculation is current, and its records are exactly what a fresh run without them would write. After `refresh` with no name, that's true of all of them at once.
 9. Nothing else changes a record while a calculation owns it.
 
 ## Other rules
@@ -23,6 +22,11 @@
 - A record is an input if the step names it, even if it doesn't need its number. So `exists [a]` is rerun when `a` goes from 5 to 6, and so is `0 and [a]`. Both also count as reading `a` before it's written, which a kept calculation mustn't do.
 - `begin` and a plain commit see every record, even under a name that's kept, and that commit can't write the calculation's records. Only a keep or a refresh counts them as missing.
 - A calculation is current if a refresh would only take over a record that nobody owns and that already has its number.
+- Two kept calculations may feed each other. Refreshing one by name can then leave the other stale for ever.
+- `check` judges each calculation on today's records. One that only reads a stale one is current until that one is refreshed.
+- `refresh` with no name lets each calculation see the others' new records, whatever their names. It goes round them in the order of `check`, and repairs one again if a record that it read has changed. So it can succeed where `check` says `fails`, and fail where `check` doesn't.
+- Only a calculation's last round counts. Its line compares that with its last keep or refresh, and nothing that an earlier round wrote or took over is stored.
+- In `refresh` with no name, a calculation may take a record that another stops writing. That counts as removed for the one, and as a write for the other.
 - A calculation whose file is damaged or can't be read `fails` in `check`. It still owns its records, and can be forgotten or replaced.
 - A transaction keeps the script as it was at `begin`. Editing the file later has no effect on it.
 - A transaction that an earlier build began can be committed or kept by a later one.
