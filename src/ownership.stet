@@ -104,7 +104,7 @@ pub fn repair(script: Script, others: Catalog, earlier: Steps) -> Outcome {
 }
 
 // An input with no feeder came from the store, so the run hadn't written it yet.
-fn refuse_feedback(script: Script, outcome: Outcome) {
+pub fn refuse_feedback(script: Script, outcome: Outcome) {
   claim fails == outcome.shows_feedback(script)
 
   for id, step in outcome.steps {

@@ -1,0 +1,136 @@
+import ./parser
+
+// Refreshes calculations that have no saved steps, in the order given, and lists the records.
+// `owners` has pairs of a key and its owner.
+fn refreshed(stored: Str, owners: [(Text, Text)], sources: [(Text, Text)]) -> Text {
+  var catalog = Catalog { records: records.parse(stored), owners: Map.of_pairs(copy owners) }
+  calculations = Map.of(sources, ((name, source)) => {
+    (name, Calculation { script: parser.parse(source), earlier: Steps() })
+  })
+
+  repairs = refresh(edit catalog, calculations)
+  var written = Map<Text, Text>()
+  for name, repair in repairs {
+    for key, _ in repair.outcome.writes { written[key] = name }
+  }
+
+  expect catalog.owners == written
+  records.listing(catalog.records).lines().join(", ")
+}
+
+// The same, in each order that three calculations or fewer can have.
+fn in_any_order(stored: Str, owners: [(Text, Text)], sources: [(Text, Text)]) -> Text {
+  first = each(0..sources.size)
+  turned = sources[first..] + sources[..first]
+  refreshed(stored, owners, if each(false, true) { turned.reversed() } else { turned })
+}
+
+test "each sees the new records of those that it reads" {
+  expect in_any_order(
+    "m = 5\na = 3\nb = 2\nc = 1",
+    [("a", "A"), ("b", "B"), ("c", "C")],
+    [("A", "[a] = [b] + 1"), ("B", "[b] = [c] + 1"), ("C", "[c] = [m]")],
+  ) == "a = 7, b = 6, c = 5, m = 5"
+}
+
+test "each sees which records the others have added and removed" {
+  expect in_any_order(
+    "gone = 1",
+    [("gone", "B")],
+    [("A", "[a] = exists [added] * 10 + exists [gone]"), ("B", "[added] = 1")],
+  ) == "a = 10, added = 1"
+}
+
+test "a failure that another's new records mend is no failure" {
+  expect in_any_order(
+    "b = 0",
+    [("b", "B")],
+    [("A", "[a] = {each("8 / [b]", "[added]")}"), ("B", "[b] = 2  [added] = 4")],
+  ) == "a = 4, added = 4, b = 2"
+}
+
+test "a failure that another's new records cause is one" {
+  expect in_any_order(
+    "b = 2",
+    [("b", "B")],
+    [("A", "[a] = 8 / [b]"), ("B", "[b] = 0")],
+  ) fails Refusal.refused("A", :stopped(_))
+}
+
+test "a record that's only written on another's old records is left as the tester set it" {
+  expect in_any_order(
+    "b = 0\ndart = 7",
+    [("b", "B")],
+    [
+      ("A", `if [b] == 0 { [dart] = 1  [plain] = 1 }`),
+      ("B", "[b] = 1"),
+      ("C", "[c] = [dart] + exists [plain]"),
+    ],
+  ) == "b = 1, c = 7, dart = 7"
+}
+
+test "a record that one stops writing can go to another" {
+  expect in_any_order(
+    "x = 1\ny = 2",
+    [("x", "A"), ("y", "B")],
+    [("A", "[y] = 3"), ("B", "[x] = 4")],
+  ) == "x = 4, y = 3"
+}
+
+test "a record that's only written on old records never keeps its real writer out" {
+  expect in_any_order("", [], [("A", `if not exists [b] { [x] = 1 }`), ("B", "[b] = 1  [x] = 2")])
+    == "b = 1, x = 2"
+}
+
+test "nor does it if its first writer goes on to need it" {
+  expect in_any_order(
+    "c = 0",
+    [("c", "C")],
+    [("A", `if [c] { [a] = [x] } else { [x] = 1 }`), ("B", "[x] = 2"), ("C", "[c] = 1")],
+  ) == "a = 2, c = 1, x = 2"
+}
+
+test "a record that its owner still writes is refused to another" {
+  expect in_any_order(
+    "x = 1",
+    [("x", "B")],
+    [("A", "[x] = 1"), ("B", "[x] = 1")],
+  ) fails Refusal.refused("A", :owned(AlreadyOwned { key: "x", owner: "B" }))
+}
+
+test "a second round doesn't let a calculation feed on itself" {
+  expect in_any_order("x = 1", [], [("A", "[x] = [x]"), ("B", "[b] = 1")]) fails Refusal.refused(
+    "A",
+    :feedback(Feedback { key: "x", .. }),
+  )
+}
+
+test "two that feed each other are repaired until they settle" {
+  expect in_any_order(
+    "a = 0\nb = 0",
+    [("a", "A"), ("b", "B")],
+    [("A", "[a] = min([b] + 1, 900)"), ("B", "[b] = [a]")],
+  ) == "a = 900, b = 900"
+}
+
+test "two that never settle are refused" {
+  expect refreshed(
+    "a = 0\nb = 0",
+    [("a", "A"), ("b", "B")],
+    [("A", "[a] = {each("[b] + 1", "not [b]")}"), ("B", "[b] = [a]"), ("C", "[c] = 1")],
+  ) fails Refusal.unsettled(["A", "B"])
+}
+
+test "a failure between two that feed each other is reported as that failure" {
+  expect in_any_order(
+    "a = 3\nb = 3",
+    [("a", "A"), ("b", "B")],
+    [("A", "[a] = [b] - 1  share = 6 / [b]"), ("B", "[b] = [a]")],
+  ) fails Refusal.refused("A", :stopped(_))
+}
+
+test "a chain that needs more than the spare rounds still settles" {
+  last = spare_rounds + 10
+  chain = List.filled_by(last, at => ("{at}", "[n/{at}] = [n/{at + 1}] + 1"))
+  expect refreshed("n/{last} = 0", [], chain).starts_with("n/0 = {last}, ")
+}
