@@ -26,7 +26,7 @@ type Command =
   | abort(name: Name)  // end a transaction, and store nothing
   | status  // list the open transactions
   | keep(name: Name)  // commit a transaction, and keep it as a calculation that owns its records
-  | refresh(name: Name)  // repair a kept calculation, store its writes and list its steps
+  | refresh(name: Name?)  // repair and store a kept calculation, or all of them if there's no name
   | check(name: Name?)  // say which kept calculations are stale, or list what a refresh would do
   | forget(name: Name)  // stop keeping a calculation, and leave its records
 
@@ -39,7 +39,8 @@ type RecordKey = Text
 spec fn respects_owners(command: Command, was: Catalog, now: Catalog) -> Bool {
   every key, owner in was.owners {
     match command {
-      :keep(name) | :refresh(name) if name == owner => true
+      :keep(name) | :refresh(some(name)) if name == owner => true
+      :refresh(none) => true  // This is every owner's refresh.
       :forget(name) if name == owner =>
         now.records.get(key) == was.records.get(key) and not now.owners.has(key)
       else => now.records.get(key) == was.records.get(key) and now.owners.get(key) == owner
@@ -51,7 +52,8 @@ spec fn respects_owners(command: Command, was: Catalog, now: Catalog) -> Bool {
 spec fn respects_kept(command: Command, was: Catalog, now: Catalog) -> Bool {
   every kept, number in was.kept {
     match command {
-      :keep(name) | :refresh(name) if name == kept => now.kept.has(kept)
+      :keep(name) | :refresh(some(name)) if name == kept => now.kept.has(kept)
+      :refresh(none) => now.kept.has(kept)
       :forget(name) if name == kept => not now.kept.has(kept)
       else => now.kept.get(kept) == number
     }
@@ -95,7 +97,8 @@ fn run(folder: Path, command: Command) -> Text {
     :abort(name) => store.abort_transaction(folder, name)
     :status => return store.load(folder).open.keys().sorted().map(name => "{name}\n").join("")
     :keep(name) => return transactions.keep(folder, name)
-    :refresh(name) => return transactions.refresh(folder, name)
+    :refresh(some(name)) => return transactions.refresh(folder, name)
+    :refresh(none) => return transactions.refresh_all(folder)
     :check(some(name)) => return transactions.check(folder, name)
     :check(none) => return transactions.check_all(folder)
     :forget(name) => store.forget_calculation(folder, name)

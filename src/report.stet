@@ -37,6 +37,11 @@ pub fn totals(earlier: Steps, outcome: Outcome) -> Text {
   "{counts.join(", ")}, {dropped} dropped, {outcome.writes.size.with_noun("write", "writes")}"
 }
 
+// The last line of a keep or a refresh.
+pub fn ending(heading: Str, earlier: Steps, outcome: Outcome, removed: Int) -> Text {
+  "{heading}: {totals(earlier, outcome)}, {removed} removed\n"
+}
+
 // Lists the steps with what fed each one. They're numbered from 1.
 pub fn feeds(script: Script, steps: Steps) -> Text {
   var text = "", number = 0

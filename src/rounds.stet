@@ -9,7 +9,7 @@ import ./records { Records }
 import ./script { Script }
 import ./store { Catalog }
 
-pub data Calculation { script: Script, earlier: Steps }
+pub data Calculation { source: Text, script: Script, earlier: Steps }
 
 pub type Problem = stopped(Stopped) | feedback(Feedback) | owned(AlreadyOwned)
 

@@ -5,7 +5,7 @@ import ./parser
 fn refreshed(stored: Str, owners: [(Text, Text)], sources: [(Text, Text)]) -> Text {
   var catalog = Catalog { records: records.parse(stored), owners: Map.of_pairs(copy owners) }
   calculations = Map.of(sources, ((name, source)) => {
-    (name, Calculation { script: parser.parse(source), earlier: Steps() })
+    (name, Calculation { source, script: parser.parse(source), earlier: Steps() })
   })
 
   repairs = refresh(edit catalog, calculations)

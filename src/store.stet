@@ -142,7 +142,6 @@ pub fn refresh_calculation<R: Owned, E>(
   })
 }
 
-// The new steps get a new file, since the saved catalog needs the old one until it's replaced.
 fn keep_from_file<R: Owned, E>(
   folder: Path,
   edit catalog: Catalog,
@@ -152,10 +151,20 @@ fn keep_from_file<R: Owned, E>(
 ) -> R {
   earlier = load_transaction(folder, number)
   (steps, answer) = apply(earlier, edit catalog)
+  save_calculation(folder, edit catalog, name, Transaction { source: earlier.source, steps })
+  answer
+}
+
+// The caller has to hold the lock, both here and in `save_calculation`.
+pub fn load_calculation(folder: Path, catalog: Catalog, name: Str) -> Transaction {
+  load_transaction(folder, catalog.kept.get(name) else fail StoreError.not_kept(name))
+}
+
+// The new steps get a new file, since the saved catalog needs the old one until it's replaced.
+pub fn save_calculation(folder: Path, edit catalog: Catalog, name: Str, calculation: Transaction) {
   catalog.last_number += 1
   catalog.kept[name] = catalog.last_number
-  save_transaction(folder, catalog.last_number, Transaction { source: earlier.source, steps })
-  answer
+  save_transaction(folder, catalog.last_number, calculation)
 }
 
 // This doesn't read the transaction's file, so it works even if that's damaged.
@@ -185,8 +194,7 @@ pub fn inspect_transaction(folder: Path, name: Str) -> (Transaction, Catalog) {
 pub fn inspect_calculation(folder: Path, name: Str) -> (Transaction, Catalog) {
   _lock = lock(folder, shared: true)
   catalog = load(folder)
-  number = catalog.kept.get(name) else fail StoreError.not_kept(name)
-  (load_transaction(folder, number), catalog)
+  (load_calculation(folder, catalog, name), catalog)
 }
 
 // The files of the kept calculations, by name. They're decoded later and one at a time, since that

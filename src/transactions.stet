@@ -8,6 +8,7 @@ import ./fresh
 import ./ownership { AlreadyOwned, Feedback, Standing }
 import ./parser
 import ./report
+import ./rounds { Calculation, Refusal }
 import ./script { Script, evaluate }
 import ./store { Catalog, KeptFiles, Transaction }
 
@@ -143,6 +144,63 @@ pub fn refresh(folder: Path, name: Str) -> Text {
   store.refresh_calculation(folder, name, (calculation, edit catalog) => {
     renew(edit catalog, name, calculation, "refreshed")
   })
+}
+
+// Nothing is saved until every calculation has been repaired, and one catalog then names them all.
+pub fn refresh_all(folder: Path) -> Text {
+  store.change(folder, (edit catalog) => {
+    calculations = load_all(folder, catalog)
+    owners = copy catalog.owners
+    var repairs = rounds.refresh(edit catalog, calculations) catch reason {
+      fail explain_refusal(calculations, reason)
+    }
+
+    var text = ""
+    for name, calculation in calculations {
+      outcome = (repairs.swap_remove(name) else panic("each one was repaired")).outcome
+      removed = owners.count((key, owner) => owner == name and not outcome.writes.has(key))
+      text.add(report.ending("refreshed {name}", calculation.earlier, outcome, removed))
+      saved = Transaction { source: calculation.source, steps: outcome.steps }
+      store.save_calculation(folder, edit catalog, name, saved)
+    }
+
+    text
+  })
+}
+
+// Returns the kept calculations in the order of `check`.
+fn load_all(folder: Path, catalog: Catalog) -> Map<Text, Calculation> {
+  var calculations = Map<Text, Calculation>()
+  for name in catalog.kept.keys().sorted() {
+    calculations[name] = load_calculation(folder, catalog, name) catch e {
+      fail cannot_refresh(name, "{e}")
+    }
+  }
+
+  calculations
+}
+
+fn load_calculation(folder: Path, catalog: Catalog, name: Str) -> Calculation {
+  Transaction { source, steps } = store.load_calculation(folder, catalog, name)
+  Calculation { script: parse(source), source, earlier: steps }
+}
+
+fn explain_refusal(calculations: Map<Text, Calculation>, reason: Refusal) -> error.Error {
+  match reason {
+    :refused(name, problem) => cannot_refresh(name, match problem {
+      :stopped(stop) => report.stopped(calculations[name].script, stop)
+      :feedback(found) => report.feedback(calculations[name].script, found)
+      :owned(conflict) => "{conflict}"
+    })
+    :unsettled(names) => cannot_refresh(
+      names.join(", "),
+      "kept calculations feed each other, and their records don't settle",
+    )
+  }
+}
+
+fn cannot_refresh(names: Str, reason: Str) -> error.Error {
+  refusal("can't refresh {names}: {reason}")
 }
 
 // The calculation is kept in the next file, and every other is kept just as it was.
@@ -283,7 +341,7 @@ fn renew(edit catalog: Catalog, name: Str, earlier: Transaction, verb: Str) -> (
   removed = owned.filter((key, _) => not outcome.writes.has(key))
   text = report.repair(script, earlier.steps, outcome)
     + report.removals(removed)
-    + "{verb} {name}: {report.totals(earlier.steps, outcome)}, {removed.size} removed\n"
+    + report.ending("{verb} {name}", earlier.steps, outcome, removed.size)
   (outcome.steps, text)
 }
 
