@@ -751,6 +751,30 @@ test "a change beside a keep never gets at a record that the keep has taken" wit
   })
 }
 
+// The band reads the cuff, so it takes a second round.
+fn with_three_stale(scene: fn()) {
+  with_body_and_cuff(() => {
+    _ = keep_script("band", "[band] = [cuff/cast_on] + [bust]")
+    scene()
+  })
+}
+
+const three_state: List<Text> = whole_state + ["db check band", "db check body", "db check cuff"]
+
+test "whatever fails, all the calculations are refreshed or none is" with scenarios {
+  set_time_limit(120s)
+  with_three_stale(() => {
+    numbered = List.filled_by(16, number => "db/transactions/{number}")
+    check_all_or_nothing("db refresh", reads: three_state, ignored_files: numbered)
+  })
+}
+
+test "a command beside a refresh of them all comes wholly before it or after it" with scenarios {
+  other = each("db set bust 1", "db remove skip/2", "db refresh", "db forget cuff", "db check")
+  (first, second) = each(("db refresh", other), (other, "db refresh"))
+  with_three_stale(() => check_concurrent(first, second, reads: three_state))
+}
+
 test "an ended transaction's file is never used, and the next change removes it" with scenarios {
   with_open_sweater(() => {
     left_over = scenarios.read_file_bytes("db/transactions/1") else panic("it's open")

@@ -60,6 +60,17 @@ awk -v n=$sizes 'BEGIN {
 "$PROGRAM" new list > expected
 "$PROGRAM" db list | cmp expected -
 
+# A total of the table sorts before it. One refresh brings back the sizes, and adds them all up.
+echo 'sum = 0  for size in 1 to [sizes] { sum = sum + [table/{size}/cast_on] }  [sum] = sum' > script
+"$PROGRAM" db begin all script > /dev/null
+"$PROGRAM" db keep all > /dev/null
+"$PROGRAM" db set sizes $sizes
+"$PROGRAM" db refresh > report
+[ "$(cut -d: -f1 report | paste -sd " ")" = 'refreshed all refreshed sweater' ]
+[ "$("$PROGRAM" db check | paste -sd " ")" = 'all current sweater current' ]
+total=$("$PROGRAM" db list table | awk '/cast_on/ { sum += $3 } END { print sum }')
+[ "$("$PROGRAM" db get sum)" -eq "$total" ]
+
 # The catalog is all that a set or a get reads, and a million kept steps don't make it larger.
 echo 'for row in 1 to 1000000 { stitches = row * 2 }' > script
 "$PROGRAM" small init

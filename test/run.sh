@@ -28,6 +28,25 @@ sed 's/= /= -/' expected > corrected
 "$PROGRAM" db list body | diff corrected -
 [ -z "$(ls db/transactions)" ]
 
+# The tester corrects twenty sizes while two calculations are refreshed again and again. None of her
+# corrections is lost, and the total is never stored without the rows that it adds up.
+echo 'for n in 1 to 20 { [row/{n}] = [body/{n}] }' > rows
+echo 'sum = 0  for n in 1 to 20 { sum = sum + [row/{n}] }  [row/total] = -sum' > all
+for name in rows all; do
+  "$PROGRAM" db begin $name $name > /dev/null
+  "$PROGRAM" db keep $name > /dev/null
+done
+for n in $(seq 20); do
+  "$PROGRAM" db refresh > "report-$n" &
+  "$PROGRAM" db set "body/$n" "$n" &
+  [ "$("$PROGRAM" db list row | awk '{ sum += $3 } END { print sum }')" -eq 0 ]
+done
+wait
+[ "$(cat report-* | grep -c '^refreshed')" -eq 40 ]
+"$PROGRAM" db list body | diff expected -
+"$PROGRAM" db refresh > /dev/null
+[ "$("$PROGRAM" db get row/total)" -eq -210 ]
+
 # A commit whose list can't be printed is still stored, and its exit code says so.
 if [ -w /dev/full ]; then
   "$PROGRAM" db begin last script > /dev/null
