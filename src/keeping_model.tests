@@ -58,6 +58,20 @@ pub fn Store.refresh(edit self, name: Str) -> Text {
   @calculate(name, copy @kept.get(name) else fail Refusal.unknown)
 }
 
+// Refreshes all or none. `order` has to name each calculation after those that it reads. Returns
+// the lines, or fails with the first calculation that can't be refreshed.
+pub fn Store.refresh_all(edit self, order: [Text]) -> Text fails Unrefreshed {
+  var after = copy self, lines = Map<Text, Text>()
+  for name in order {
+    lines[name] = after.refresh(name) catch _ { fail Unrefreshed { name } }
+  }
+
+  self = after
+  @kept.keys().sorted().map(name => "refreshed {name}: {lines[name]}\n").join("")
+}
+
+pub data Unrefreshed { name: Text }
+
 fn Store.calculate(edit self, name: Str, saved: Saved) -> Text {
   owned = @kept.get(name).map(earlier => copy earlier.run.written) else []
   run = interpret(saved.lines, @stored.filter((key, _) => not owned.has(key)))

@@ -1006,6 +1006,15 @@ fn compare_with_keeping_model(seed: u64, steps: Int) -> List<Text> {
   var trial = Trial { generator: model.Generator(seed) }
   trial.correct("hat")
   for _ in 0..steps { trial.step() }
+
+  // These two may feed each other, so the model has no order for them. But none may be left stale.
+  before = output("list")
+  if run_command("db refresh").exit_code == 0 {
+    expect output("check").lines().all(line => line.ends_with(" current"))
+  } else {
+    expect output("list") == before
+  }
+
   trial.met
 }
 
@@ -1022,4 +1031,80 @@ test "a long run beside the model meets every refusal, removal and standing" wit
     others = "keep removes,refresh removes,hat current,hat stale,hat fails"
     for kind in "{refusals},{feeding},{others}".split(',') { expect met.has(kind) }
   })
+}
+
+// Keeps a random script that writes the table of its name. It reads the measurements, and the
+// tables of the calculations before it.
+fn Trial.keep_after(edit self, earlier: [Text], name: Text) {
+  @generator.tables_read = earlier + ["t"]
+  @generator.tables_tested = earlier + ["rare"]
+  @generator.tables_written = [name]
+  while not @plain.kept.has(name) {
+    @fill_in(earlier + ["t", name])
+    lines = @generator.script()
+    scenarios.write_file("script", model.source(lines))
+    @compare_change("begin {name} script", (edit plain) => plain.begin(name, lines))
+    if @plain.open.has(name) {
+      @compare("keep {name}", none, (edit plain) => plain.keep(name))
+    }
+  }
+}
+
+// Sets every row of these tables that nobody owns, so that there's something to take over.
+fn Trial.fill_in(edit self, tables: [Text]) {
+  var rows = Map<Text, Int>()
+  for table in tables {
+    for index in -1..=2 {
+      (key, value) = ("{table}/{index}", @generator.below(4) - 1)
+      @plain.set(key, value) catch _ { continue }
+      rows[key] = value
+    }
+  }
+
+  scenarios.write_file("corrections", records.listing(rows))
+  expect output("load corrections") == ""
+}
+
+// Returns the kinds of things that it met.
+fn compare_refreshing_all(seed: u64, batches: Int) -> List<Text> {
+  expect output("init") == ""
+  var trial = Trial { generator: model.Generator(seed) }, order = List<Text>()
+  while order.size < 3 {
+    order.push_unique(trial.generator.pick(["body", "cuff", "hem"]))
+  }
+
+  for at, name in order { trial.keep_after(order[..at], name) }
+  for _ in 0..batches {
+    trial.fill_in(order + ["t"])
+    outcome = run_command("db refresh")
+    expected = trial.plain.refresh_all(order) catch first {
+      // One that reads the first to fail may fail too.
+      expect outcome.exit_code == 1 and outcome.stdout == ""
+      suspects = order[order.find(first.name) else panic("it's kept")..]
+      expect suspects.any(name => outcome.stderr.starts_with("restitch: can't refresh {name}: "))
+      expect records.parse(output("list")) == trial.plain.stored
+      trial.met.push("refusal")
+      continue
+    }
+
+    expect outcome == CommandResult { stdout: expected }
+    expect records.parse(output("list")) == trial.plain.stored
+    expect output("check") == "body current\ncuff current\nhem current\n"
+    trial.met.push(if order.is_sorted() { "in order" } else { "out of order" })
+  }
+
+  trial.met
+}
+
+test "refreshing them all is refreshing each after those that it reads" (seed: u64) with scenarios {
+  scenarios.run(main, autostart: false, () => _ = compare_refreshing_all(seed, 6))
+}
+
+test "those trials meet refusals, and names that aren't in the order of reading" with scenarios {
+  var met = List<Text>()
+  for seed in 0..10 {
+    scenarios.run(main, autostart: false, () => met.append(compare_refreshing_all(u64(seed), 6)))
+  }
+
+  expect met.has("refusal") and met.count(kind => kind == "out of order") >= 10
 }

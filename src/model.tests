@@ -30,6 +30,7 @@ const roundings: List<Text> = ["round_down", "round_up", "round_nearest"]
 pub type Generator {
   rng: random.Rng,
   formulas: Int = 0,
+  pub tables_read: List<Text> = tables,
   pub tables_written: List<Text> = tables,
   pub tables_tested: List<Text> = tables + ["rare"],  // These are for `exists`.
 }
@@ -107,7 +108,7 @@ fn Generator.leaf(edit self, names: [Text]) -> Term {
     0 | 1 => :literal(@rng.below(19) - 9)
     2..=4 => :variable(@pick(names))
     5 => :exists(@pick(@tables_tested), @pick(names))
-    else => :lookup(@pick(tables), @pick(names))
+    else => :lookup(@pick(@tables_read), @pick(names))
   }
 }
 
