@@ -4,9 +4,10 @@
 // repairs one again whenever a record that it looked up has changed. Each repair is compared with
 // the saved steps, and takes the place of the one before it.
 import ./engine { Outcome, Steps, Stopped }
+import ./fresh
 import ./ownership { AlreadyOwned, Feedback }
 import ./records { Records }
-import ./script { Script }
+import ./script { Script, evaluate }
 import ./store { Catalog }
 
 pub data Calculation { source: Text, script: Script, earlier: Steps }
@@ -17,10 +18,53 @@ pub type Refusal =
   | refused(name: Text, Problem)
   | unsettled(names: List<Text>)  // These still changed records in the last round.
 
-// A repair that may be stored, with what it found under each key that it looked up.
-pub data Repair { outcome: Outcome, found: Map<Text, Int?> }
+// What a run got from the store.
+pub data Lookups { found: Records, missing: Set<Text> }
+
+// A repair that may be stored, for as long as the records agree with its lookups.
+pub data Repair { outcome: Outcome, lookups: Lookups }
 
 type Attempt = repaired(Repair) | refused(Problem)
+
+// The calculation is current, and has the writes and the steps of a fresh run without its records.
+pub spec fn is_refreshed(
+  script: Script,
+  earlier: Steps,
+  now: Catalog,
+  name: Str,
+  steps: Steps,
+) -> Bool {
+  if engine.are_sound(script, earlier) {
+    ownership.allowed_run(script, now, name) is some(end)
+      and owns_just(now, name, end.writes)
+      and ownership.is_current(script, now, name)
+      and engine.are_recorded(script, end.steps, steps)
+      and engine.are_sound(script, steps)
+      and engine.have_true_verdicts(earlier, steps)
+  }
+}
+
+pub spec fn owns_just(catalog: Catalog, name: Str, owned: SpecMap<Text, Int>) -> Bool {
+  every key: Text {
+    (catalog.owners.get(key) == name) == owned.has(key)
+      and if owned.has(key) { catalog.records.get(key) == owned.get(key) }
+  }
+}
+
+// A record that these calculations have stopped owning is removed. One that they own neither before
+// nor after is as it was, and they take none from anyone else.
+pub spec fn only_changes_theirs<V: Any>(was: Catalog, now: Catalog, names: Map<Text, V>) -> Bool {
+  every key: Text {
+    was_theirs = was.owners.get(key) is some(owner) and names.has(owner)
+    if now.owners.get(key) is some(owner) and names.has(owner) {
+      was_theirs or not was.owners.has(key)
+    } else if was_theirs {
+      not now.records.has(key) and not now.owners.has(key)
+    } else {
+      now.records.get(key) == was.records.get(key) and now.owners.get(key) == was.owners.get(key)
+    }
+  }
+}
 
 // Calculations that feed one way need at most a round each. Those that feed each other might go on
 // for ever, and the tester is waiting for the lock.
@@ -29,14 +73,48 @@ const spare_rounds = 1000
 // Leaves every calculation current, and returns the last repair of each. If it fails, the catalog
 // mustn't be saved.
 pub fn refresh(edit catalog: Catalog, calculations: Map<Text, Calculation>) -> Map<Text, Repair> {
+  proved require every _, calculation in calculations { calculation.script.is_numbered() }
+
+  claim if succeeds {
+    every name, calculation in calculations {
+      result.get(name) is some(repair)
+        and is_refreshed(
+          calculation.script, calculation.earlier, catalog, name, repair.outcome.steps,
+        )
+    }
+  }
+
+  claim if succeeds { only_changes_theirs(old catalog, catalog, calculations) }
+  claim identical(catalog, Catalog {
+    ..old catalog,
+    records: catalog.records,
+    owners: catalog.owners,
+  })
+
+  // Only the repair calculates, and in every round it's shown all of a calculation's saved steps.
+  claim never uses evaluate except [engine.repair]
+  claim before engine.repair(script, _, steps) {
+    any _, calculation in calculations {
+      identical(script, calculation.script) and identical(steps, calculation.earlier)
+    }
+  }
+
   was = copy catalog
   var repairs = Map<Text, Repair>(), rounds = 0
   while not calculations.all((name, _) => is_settled(repairs, catalog, name)) {
+    invariant only_changes_theirs(was, catalog, calculations)
+    invariant are_in_place(repairs, catalog, calculations)
+
     var changing = List<Text>(), refusal: Refusal? = none
     for name, calculation in calculations {
+      invariant only_changes_theirs(was, catalog, calculations)
+      invariant are_in_place(repairs, catalog, calculations)
+
       if is_settled(repairs, catalog, name) { continue }
       repairs.swap_remove(name)
+      prove are_in_place(repairs, catalog, calculations) and not repairs.has(name)
       (attempt, has_changed) = take_turn(edit catalog, was, name, calculation)
+      prove are_in_place(repairs, catalog, calculations)
       if has_changed { changing.push(name) }
       match take attempt {
         :repaired(repair) => repairs[name] = repair
@@ -53,12 +131,19 @@ pub fn refresh(edit catalog: Catalog, calculations: Map<Text, Calculation>) -> M
     }
   }
 
+  prove every name, calculation in calculations {
+    repairs.get(name) is some(repair)
+      and is_refreshed(calculation.script, calculation.earlier, catalog, name, repair.outcome.steps)
+  } by {
+    a_settled_repair_is_fresh(calculation, repairs[name], catalog, name)
+  }
+
   repairs
 }
 
 fn is_settled(repairs: Map<Text, Repair>, catalog: Catalog, name: Str) -> Bool {
   repair = repairs.get(name) else return false
-  repair.found.all((key, value) => catalog.records.get(key) == value)
+  repair.lookups.agree_with(catalog.records)
 }
 
 // Repairs one calculation on the records as they are so far. Also says whether that changed its
@@ -69,6 +154,27 @@ fn take_turn(
   name: Str,
   calculation: Calculation,
 ) -> (Attempt, Bool) {
+  proved require calculation.script.is_numbered()
+
+  claim if result.0 is :repaired(repair) {
+    is_true_repair(calculation, repair)
+      and owns_just(catalog, name, SpecMap.of(repair.outcome.writes))
+  }
+
+  claim every key: Text {
+    if catalog.owners.get(key) == name {
+      (old catalog).owners.get(key) == name or not (old catalog).owners.has(key)
+    } else {
+      is_released(was, old catalog, catalog, name, key)
+    }
+  }
+
+  claim identical(catalog, Catalog {
+    ..old catalog,
+    records: catalog.records,
+    owners: catalog.owners,
+  })
+
   held = release(edit catalog, was, name)
   outcome = engine.repair(calculation.script, catalog.records, calculation.earlier) catch stop {
     // Its rows stay for those that read them, but it stands in nobody's way with any new ones.
@@ -87,6 +193,17 @@ fn take_turn(
 // Withdraws a calculation's records, and returns them. An ordinary record that it took over in an
 // earlier round gets its number back, since the next repair may not write it.
 fn release(edit catalog: Catalog, was: Catalog, name: Str) -> Records {
+  claim every key: Text {
+    is_released(was, old catalog, catalog, name, key)
+      and result.has(key) == ((old catalog).owners.get(key) == name)
+  }
+
+  claim identical(catalog, Catalog {
+    ..old catalog,
+    records: catalog.records,
+    owners: catalog.owners,
+  })
+
   held = ownership.withdraw(edit catalog, name)
   for key, _ in held {
     if not was.owners.has(key) and was.records.get(key) is some(value) {
@@ -98,26 +215,135 @@ fn release(edit catalog: Catalog, was: Catalog, name: Str) -> Records {
 }
 
 fn judge(script: Script, others: Catalog, take outcome: Outcome) -> Attempt {
+  claim if result is :repaired(repair) {
+    identical(repair.outcome, outcome)
+      and every key, _ in outcome.writes { not others.owners.has(key) }
+      and if is_outcome_of(script, others.records, outcome) { is_self_contained(script, repair) }
+  }
+
   ownership.refuse_if_any_owned(others, outcome.writes) catch conflict {
     return :refused(:owned(conflict))
   }
 
   ownership.refuse_feedback(script, outcome) catch early { return :refused(:feedback(early)) }
-  found = lookups(script, others.records, outcome.steps)
-  :repaired(Repair { outcome, found })
+  lookups = Lookups.of(script, others.records, outcome.steps)
+  proof lookups_are_enough(script, others.records, outcome, lookups)
+  :repaired(Repair { outcome, lookups })
 }
 
 // An input with no feeder came from the store.
-fn lookups(script: Script, stored: Records, steps: Steps) -> Map<Text, Int?> {
-  var found = Map<Text, Int?>()
+fn Lookups.of(script: Script, stored: Records, steps: Steps) -> Lookups {
+  claim result.cover(script, steps) and result.agree_with(stored)
+
+  var found = Records(), missing = Set<Text>()
   for id, step in steps {
     for position, input in script.formulas[id.formula].inputs {
       if input is :record(pattern) and step.feeders[position] is none {
         key = engine.filled_key(pattern, step.inputs[..position])
-        found[key] = stored.get(key)
+        if stored.get(key) is some(value) { found[key] = value } else { missing.add(key) }
       }
     }
   }
 
-  found
+  Lookups { found, missing }
+}
+
+fn Lookups.agree_with(self, stored: Records) -> Bool {
+  @found.all((key, value) => stored.get(key) == value) and @missing.all(key => not stored.has(key))
+}
+
+// The rest is only for the proofs.
+
+// If the calculation had this record, it's back as the tester left it, or gone if it wasn't hers.
+spec fn is_released(was: Catalog, had: Catalog, now: Catalog, name: Str, key: Text) -> Bool {
+  if had.owners.get(key) == name {
+    not now.owners.has(key)
+      and now.records.get(key) == if was.owners.has(key) { none } else { was.records.get(key) }
+  } else {
+    now.records.get(key) == had.records.get(key) and now.owners.get(key) == had.owners.get(key)
+  }
+}
+
+spec fn is_true_repair(calculation: Calculation, repair: Repair) -> Bool {
+  opaque
+
+  if engine.are_sound(calculation.script, calculation.earlier) {
+    is_self_contained(calculation.script, repair)
+      and engine.are_sound(calculation.script, repair.outcome.steps)
+      and engine.have_true_verdicts(calculation.earlier, repair.outcome.steps)
+  }
+}
+
+spec fn is_outcome_of(script: Script, stored: Records, outcome: Outcome) -> Bool {
+  fresh.run(script, stored) is some(end)
+    and identical(SpecMap.of(outcome.writes), end.writes)
+    and engine.are_recorded(script, end.steps, outcome.steps)
+}
+
+// It's a fresh run on just the records that it found, and it has noted all that run's lookups.
+spec fn is_self_contained(script: Script, repair: Repair) -> Bool {
+  is_outcome_of(script, repair.lookups.found, repair.outcome)
+    and fresh.run(script, repair.lookups.found) is some(end)
+    and not end.feeds_on_itself()
+    and every key: Text {
+      if end.has_looked_up(key) { repair.lookups.has(key) }
+    }
+}
+
+spec fn Lookups.has(self, key: Text) -> Bool { @found.has(key) or @missing.has(key) }
+
+spec fn Lookups.cover(self, script: Script, steps: Steps) -> Bool {
+  every id, step in steps {
+    script.formulas.get(id.formula) is some(formula) and every at, input in formula.inputs {
+      if engine.unfed_key(input, step, at) is some(key) { @has(key) }
+    }
+  }
+}
+
+proof fn lookups_are_enough(script: Script, stored: Records, outcome: Outcome, lookups: Lookups) {
+  require lookups.cover(script, outcome.steps), lookups.agree_with(stored)
+  claim if is_outcome_of(script, stored, outcome) and not outcome.shows_feedback(script) {
+    is_self_contained(script, Repair { outcome, lookups })
+  }
+
+  if not is_outcome_of(script, stored, outcome) { return }
+  end = fresh.run(script, stored) else return
+  prove every key: Text {
+    if end.has_looked_up(key) { lookups.has(key) }
+  }
+
+  prove fresh.agree(end.steps, stored, lookups.found)
+  fresh.depends_only_on_lookups(script, stored, lookups.found)
+  engine.steps_show_feedback(script, stored, outcome)
+}
+
+spec fn are_in_place(
+  repairs: Map<Text, Repair>,
+  catalog: Catalog,
+  calculations: Map<Text, Calculation>,
+) -> Bool {
+  every name, repair in repairs {
+    calculations.get(name) is some(calculation)
+      and is_true_repair(calculation, repair)
+      and owns_just(catalog, name, SpecMap.of(repair.outcome.writes))
+  }
+}
+
+proof fn a_settled_repair_is_fresh(
+  calculation: Calculation,
+  repair: Repair,
+  now: Catalog,
+  name: Str,
+) {
+  claim if is_true_repair(calculation, repair)
+      and owns_just(now, name, SpecMap.of(repair.outcome.writes))
+      and repair.lookups.agree_with(now.records) {
+    is_refreshed(calculation.script, calculation.earlier, now, name, repair.outcome.steps)
+  }
+
+  fresh.depends_only_on_lookups(
+    calculation.script,
+    repair.lookups.found,
+    ownership.others_of(now, name),
+  )
 }
