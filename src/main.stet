@@ -40,7 +40,7 @@ spec fn respects_owners(command: Command, was: Catalog, now: Catalog) -> Bool {
   every key, owner in was.owners {
     match command {
       :keep(name) | :refresh(some(name)) if name == owner => true
-      :refresh(none) => true  // This is every owner's refresh.
+      :refresh(none) if was.kept.has(owner) => true
       :forget(name) if name == owner =>
         now.records.get(key) == was.records.get(key) and not now.owners.has(key)
       else => now.records.get(key) == was.records.get(key) and now.owners.get(key) == owner

@@ -44,7 +44,7 @@ pub spec fn is_refreshed(
   }
 }
 
-pub spec fn owns_just(catalog: Catalog, name: Str, owned: SpecMap<Text, Int>) -> Bool {
+spec fn owns_just(catalog: Catalog, name: Str, owned: SpecMap<Text, Int>) -> Bool {
   every key: Text {
     (catalog.owners.get(key) == name) == owned.has(key)
       and if owned.has(key) { catalog.records.get(key) == owned.get(key) }
