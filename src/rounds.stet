@@ -314,7 +314,6 @@ proof fn lookups_are_enough(script: Script, stored: Records, outcome: Outcome, l
 
   prove fresh.agree(end.steps, stored, lookups.found)
   fresh.depends_only_on_lookups(script, stored, lookups.found)
-  engine.steps_show_feedback(script, stored, outcome)
 }
 
 spec fn are_in_place(
