@@ -1,4 +1,6 @@
 // These tests run the real main on a simulated machine.
+import io
+import sim
 import server/scenarios { CommandResult, check_all_or_nothing, check_concurrent, run_command }
 import ./keeping_model
 import ./model
@@ -773,6 +775,51 @@ test "a command beside a refresh of them all comes wholly before it or after it"
   other = each("db set bust 1", "db remove skip/2", "db refresh", "db forget cuff", "db check")
   (first, second) = each(("db refresh", other), (other, "db refresh"))
   with_three_stale(() => check_concurrent(first, second, reads: three_state))
+}
+
+fn rename_folder(from: Path, to: Path) {
+  scenarios.main_host().run_function(() => io.rename(from, to))
+}
+
+// Copies the files of `db` to a new store.
+fn copy_store(to: Str) {
+  for path in List.filled_by(12, number => "transactions/{number}") + ["catalog"] {
+    contents = scenarios.read_file_bytes("db/{path}") else continue
+    scenarios.write_file("{to}/{path}", contents)
+  }
+}
+
+// More than any command makes.
+const file_operations = 150
+
+// Before one of the command's file operations, `db` is renamed to `old` and `backup` to `db`, and
+// the tester sets `fix`. Returns none if the command has ended by then.
+fn run_during_restore(command: Str, operation: Int) -> CommandResult? {
+  (outcome, restore) = sim.pause_at_file_operation(
+    operation,
+    1m,
+    () => run_command("db {command}"),
+    _ => {
+      rename_folder("db", "old")
+      rename_folder("backup", "db")
+      expect output("set fix 5") == ""
+    },
+  )
+
+  if operation == file_operations { expect restore is none }
+  if restore is none { none } else { outcome }
+}
+
+test "a backup that's restored during a refresh keeps its records and a correction" with scenarios {
+  (command, operation) = (each("refresh", "refresh big"), each(1..=file_operations))
+  scenarios.run(main, autostart: false, () => {
+    expect output("init") == "" and output("set m 1") == "" and output("set extra 7") == ""
+    copy_store("backup")
+    expect output("remove extra") == ""
+    _ = keep_script("big", `for i in 1 to 15 { x = [m] + i } [a] = [m]`)
+    _ = run_during_restore(command, operation) else return
+    expect output("list") == "extra = 7\nfix = 5\nm = 1\n"
+  })
 }
 
 test "an ended transaction's file is never used, and the next change removes it" with scenarios {
