@@ -71,6 +71,12 @@ fn run(folder: Path, command: Command) -> Text {
 
   claim never uses io.save except [store.save_catalog, store.save_transaction]
 
+  // The folder's name may come to mean another store, so no file is changed by way of that name.
+  claim never uses files except [
+    files.read, io.Folder.open_to_edit, io.Folder.open_or_create, io.Folder.lock, io.Folder.save,
+    io.Folder.make_folders, io.Folder.remove,
+  ]
+
   match command {
     :init => store.create(folder)
     :set(key, value) => store.change(folder, (edit catalog) => {

@@ -822,6 +822,64 @@ test "a backup that's restored during a refresh keeps its records and a correcti
   })
 }
 
+// Shows a store's records, transactions and calculations, and the steps in its files.
+fn state_of(folder: Str) -> List<CommandResult> {
+  ["list", "status", "check", "check vest", "steps vest", "steps hat"].map(command => {
+    run_command("{folder} {command}")
+  })
+}
+
+// Runs a command on a copy of `db`. Returns its result, and the copy's state before and after.
+fn rehearse(
+  folder: Str,
+  command: Str,
+) -> (CommandResult, List<CommandResult>, List<CommandResult>) {
+  copy_store(folder)
+  before = state_of(folder)
+  outcome = run_command("{folder} {command}")
+  (outcome, before, state_of(folder))
+}
+
+test "whenever the store is replaced, a command works on just one of the two, or fails"
+    with scenarios {
+  set_time_limit(120s)
+  command = each(
+    "set bust 1",
+    "load corrections",
+    "remove repeat",
+    "begin hat sweater",
+    "commit vest",
+    "abort vest",
+    "keep vest",
+    "refresh vest",
+    "refresh",
+    "forget vest",
+    "list",
+    "steps vest",
+    "preview vest",
+    "check vest",
+    "check",
+  )
+  operation = each(1..=file_operations)
+  with_stale_vest(() => {
+    copy_store("backup")
+    expect output("set fix 5") == ""
+    (on_backup, backup_before, backup_after) = rehearse("backup-copy", command)
+
+    // The store moves on, so its numbered files and its records differ from the backup's.
+    expect output("remove fix") == "" and output("set bust 120") == ""
+    _ = output("keep vest")
+    begin_script("vest", "[table/rows] = [bust]")
+    (on_old, old_before, old_after) = rehearse("old-copy", command)
+
+    outcome = run_during_restore(command, operation) else return
+    seen = (outcome, state_of("old"), state_of("db"))
+    expect seen == (on_old, old_after, backup_before)
+      or seen == (on_backup, old_before, backup_after)
+      or (outcome.exit_code == 1 and seen == (outcome, old_before, backup_before))
+  })
+}
+
 test "an ended transaction's file is never used, and the next change removes it" with scenarios {
   with_open_sweater(() => {
     left_over = scenarios.read_file_bytes("db/transactions/1") else panic("it's open")
