@@ -8,7 +8,7 @@
 2. A step whose inputs are unchanged is never recalculated, by a commit, a keep or a refresh.
 3. Writes from a branch that is no longer taken never reach the store.
 4. The size table is stored whole or not at all, and only once, whatever crashes. A keep's or a refresh's writes, removals and steps are stored together. `refresh` with no name refreshes all the calculations or none.
-5. A correction that was acknowledged is never lost, even if it's made during a commit, a keep or a refresh.
+5. A correction that was acknowledged is never lost, even if it's made during a commit, a keep or a refresh. A command changes no store but the one that it read.
 6. The list of steps tells the truth: each step is in it once, under what really happened to it.
 7. A stitch count is never silently wrong: rounding lands on a whole repeat, and a number that's too large or a file that's damaged is an error.
 8. After a keep or a refresh, a calculation is current, and its records are exactly what a fresh run without them would write. After `refresh` with no name, that's true of all of them at once.
@@ -36,6 +36,7 @@
 - A commit, a keep or a refresh holds the store's lock while it repairs, so other changes wait for it. `begin` only locks to save, `preview` and `check` only to read, and `get`, `list` and `status` never wait.
 - If a crash or a disk error interrupts a commit or a keep, `status` says whether it was stored. An interrupted refresh can just be run again. The list of steps is printed once, and isn't kept.
 - A damaged file is reported and never overwritten. A transaction whose file is damaged can still be aborted.
+- The store's folder may be reached by a link, but a link inside it isn't followed.
 - `init` refuses a folder that has anything in it.
 - In a script or a file for `load`, any of Unicode's line breaks ends a line and its comment, including a lone carriage return.
 - `list` sorts keys part by part, with numbers in order of value and then words.

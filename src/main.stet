@@ -60,7 +60,15 @@ spec fn respects_kept(command: Command, was: Catalog, now: Catalog) -> Bool {
   }
 }
 
-fn run(folder: Path, command: Command) -> Text {
+fn Command.access(self) -> store.Access {
+  match self {
+    :init => :creating
+    :get(_) | :list(_) | :steps(_) | :preview(_) | :status | :check(_) => :reading
+    else => :changing
+  }
+}
+
+fn run(path: Path, command: Command) -> Text {
   // `init` reads no catalog, and only saves one in an empty folder.
   claim before store.save_catalog(_, now) {
     command is :init
@@ -69,14 +77,20 @@ fn run(folder: Path, command: Command) -> Text {
         and respects_kept(command, was, now))
   }
 
-  claim never uses io.save except [store.save_catalog, store.save_transaction]
+  claim never uses io.Folder.save except [store.save_catalog, store.save_transaction]
 
-  // The folder's name may come to mean another store, so no file is changed by way of that name.
+  // The path may come to mean another store, so it's opened once, and no file is changed by name.
+  claim store.open.calls.size <= 1
   claim never uses files except [
-    files.read, io.Folder.open_to_edit, io.Folder.open_or_create, io.Folder.lock, io.Folder.save,
-    io.Folder.make_folders, io.Folder.remove,
+    files.read,
+    store.open,
+    io.Folder.lock,
+    io.Folder.save,
+    io.Folder.make_folders,
+    io.Folder.remove,
   ]
 
+  folder = store.open(path, command.access())
   match command {
     :init => store.create(folder)
     :set(key, value) => store.change(folder, (edit catalog) => {

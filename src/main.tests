@@ -81,6 +81,13 @@ test "only init makes a store, and never over other files" with scenarios {
   })
 }
 
+test "a store's path may end in a slash or a dot" with scenarios {
+  path = each("db/", "db/.")
+  with_store(() => {
+    expect run_command("{path} set bust 1") == CommandResult {} and output("get bust") == "1\n"
+  })
+}
+
 // Flips a bit of the file, or cuts it short.
 fn damage(path: Str, position: Int, bit: u8?) {
   var contents = scenarios.read_file_bytes(path) else panic("the file was saved")
@@ -819,6 +826,25 @@ test "a backup that's restored during a refresh keeps its records and a correcti
     _ = keep_script("big", `for i in 1 to 15 { x = [m] + i } [a] = [m]`)
     _ = run_during_restore(command, operation) else return
     expect output("list") == "extra = 7\nfix = 5\nm = 1\n"
+  })
+}
+
+test "a correction that's waiting when a backup is restored isn't acknowledged" with scenarios {
+  with_store(() => {
+    copy_store("backup")
+    waiting = scenarios.main_host().run_function(() => {
+      _lock = io.lock("db/")
+      started = scenarios.start_command("db set bust 1")
+      scenarios.wait(1s)
+      io.rename("db", "old")
+      io.rename("backup", "db")
+      started
+    })
+
+    expect waiting.wait_for_exit(10s) == 1
+    expect waiting.stderr()
+      == "restitch: the store's folder was moved or replaced meanwhile, so nothing was stored\n"
+    expect output("get bust") == "100\n" and run_command("old get bust").stdout == "100\n"
   })
 }
 

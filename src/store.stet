@@ -27,8 +27,13 @@ Catalog is Bytes { is_saved = true }
 pub data Transaction { source: Text, steps: Steps }
 Transaction is Bytes { is_saved = true }
 
+// A command opens the folder once, and reaches every file through that. By the time it saves, the
+// path may lead to another store, such as a backup that has been restored.
+pub type Folder { path: Path, files: io.Folder }
+
 pub type StoreError =
   | not_a_store
+  | replaced
   | not_empty
   | damaged(file: Text)
   | not_open(name: Text)
@@ -39,6 +44,7 @@ pub StoreError is Shown {
   fn text(self) -> LogLine {
     match self {
       :not_a_store => "that folder isn't a store, so check its name or make one with init"
+      :replaced => "the store's folder was moved or replaced meanwhile, so nothing was stored"
       :not_empty => "a new store needs an empty folder"
       :damaged(file) => "the store's file {file} is damaged, or was written by a later version"
       :not_open(name) => "no transaction called {name} is open"
@@ -48,35 +54,59 @@ pub StoreError is Shown {
   }
 }
 
-pub fn create(folder: Path) {
-  io.make_folders(folder)
-  _lock = io.lock("{folder}/")
-  if not io.list_names(folder).all(name => file_trees.is_unfinished(name)) {
+pub type Access = reading | changing | creating
+
+pub fn open(path: Path, access: Access) -> Folder {
+  files = open_files(path, access) catch e {
+    if access is not :creating and e.reason is :missing | :not_folder {
+      fail StoreError.not_a_store
+    }
+
+    fail e
+  }
+
+  Folder { path, files }
+}
+
+fn open_files(path: Path, access: Access) -> io.Folder {
+  match access {
+    :reading => io.Folder.open_to_read(path)
+    :changing => io.Folder.open_to_edit(path)
+    :creating => io.Folder.open_or_create(path)
+  }
+}
+
+pub fn create(folder: Folder) {
+  _lock = folder.files.lock()
+  if not folder.files.list_names().all(name => file_trees.is_unfinished(name)) {
     fail StoreError.not_empty
   }
 
   save_catalog(folder, Catalog {})
 }
 
-pub fn load(folder: Path) -> Catalog {
+pub fn load(folder: Folder) -> Catalog {
   claim if succeeds {
-    last io.read returned contents and decode_file<Catalog>(contents) == result
+    last io.Folder.read returned contents and decode_file<Catalog>(contents) == result
   }
 
-  if not io.exists("{folder}/catalog") { fail StoreError.not_a_store }
-  decode_file<Catalog>(io.read("{folder}/catalog")) else fail StoreError.damaged("catalog")
+  if not folder.files.exists("catalog") { fail StoreError.not_a_store }
+  decode_file<Catalog>(folder.files.read("catalog")) else fail StoreError.damaged("catalog")
 }
 
-fn save_catalog(folder: Path, catalog: Catalog) {
-  claim before io.save(_, contents, durable) { durable and contents == encode_file(catalog) }
-  claim if succeeds { io.save returned _ }
+fn save_catalog(folder: Folder, catalog: Catalog) {
+  claim before io.Folder.save(_, _, contents, _, durable) {
+    durable and contents == encode_file(catalog)
+  }
 
-  io.save("{folder}/catalog", encode_file(catalog))
+  claim if succeeds { io.Folder.save returned _ }
+
+  folder.files.save("catalog", encode_file(catalog))
 }
 
 // Every change goes through here, and waits for those before it. If `apply` fails, nothing is
 // saved.
-pub fn change<R: Owned, E>(folder: Path, apply: fn(edit Catalog) -> R fails E) -> R {
+pub fn change<R: Owned, E>(folder: Folder, apply: fn(edit Catalog) -> R fails E) -> R {
   // A transaction's file is only removed once the saved catalog has stopped naming it.
   claim before remove_transaction(_, number) {
     last save_catalog(_, saved) returned _
@@ -84,11 +114,12 @@ pub fn change<R: Owned, E>(folder: Path, apply: fn(edit Catalog) -> R fails E) -
       and every _, needed in saved.kept { needed != number }
   } except [apply]
 
-  claim never uses io.remove except [remove_transaction, apply]
+  claim never uses io.Folder.remove except [remove_transaction, apply]
 
-  _lock = lock(folder)
+  _lock = folder.files.lock()
   var catalog = load(folder)
   answer = apply(edit catalog)
+  refuse_if_replaced(folder)
   save_catalog(folder, catalog)
 
   // The change is stored by now, so it mustn't be reported as failed. The next one will try again.
@@ -96,7 +127,7 @@ pub fn change<R: Owned, E>(folder: Path, apply: fn(edit Catalog) -> R fails E) -
   answer
 }
 
-pub fn open_transaction(folder: Path, name: Str, transaction: Transaction) {
+pub fn open_transaction(folder: Folder, name: Str, transaction: Transaction) {
   change(folder, (edit catalog) => {
     if catalog.open.has(name) { fail StoreError.already_open(name) }
     catalog.last_number += 1
@@ -107,7 +138,7 @@ pub fn open_transaction(folder: Path, name: Str, transaction: Transaction) {
 
 // Ends a transaction, in the same change as whatever `apply` does to the records.
 pub fn commit_transaction<R: Owned, E>(
-  folder: Path,
+  folder: Folder,
   name: Str,
   apply: fn(Transaction, edit Catalog) -> R fails E,
 ) -> R {
@@ -120,7 +151,7 @@ pub fn commit_transaction<R: Owned, E>(
 // Ends a transaction and keeps its script, with the steps that `apply` returns. That's in the same
 // change as whatever `apply` does to the records.
 pub fn keep_transaction<R: Owned, E>(
-  folder: Path,
+  folder: Folder,
   name: Str,
   apply: fn(Transaction, edit Catalog) -> (Steps, R) fails E,
 ) -> R {
@@ -132,7 +163,7 @@ pub fn keep_transaction<R: Owned, E>(
 
 // Gives a kept calculation the steps that `apply` returns, in the same way.
 pub fn refresh_calculation<R: Owned, E>(
-  folder: Path,
+  folder: Folder,
   name: Str,
   apply: fn(Transaction, edit Catalog) -> (Steps, R) fails E,
 ) -> R {
@@ -143,7 +174,7 @@ pub fn refresh_calculation<R: Owned, E>(
 }
 
 fn keep_from_file<R: Owned, E>(
-  folder: Path,
+  folder: Folder,
   edit catalog: Catalog,
   name: Str,
   number: Int,
@@ -156,26 +187,31 @@ fn keep_from_file<R: Owned, E>(
 }
 
 // The caller has to hold the lock, both here and in `save_calculation`.
-pub fn load_calculation(folder: Path, catalog: Catalog, name: Str) -> Transaction {
+pub fn load_calculation(folder: Folder, catalog: Catalog, name: Str) -> Transaction {
   load_transaction(folder, catalog.kept.get(name) else fail StoreError.not_kept(name))
 }
 
 // The new steps get a new file, since the saved catalog needs the old one until it's replaced.
-pub fn save_calculation(folder: Path, edit catalog: Catalog, name: Str, calculation: Transaction) {
+pub fn save_calculation(
+  folder: Folder,
+  edit catalog: Catalog,
+  name: Str,
+  calculation: Transaction,
+) {
   catalog.last_number += 1
   catalog.kept[name] = catalog.last_number
   save_transaction(folder, catalog.last_number, calculation)
 }
 
 // This doesn't read the transaction's file, so it works even if that's damaged.
-pub fn abort_transaction(folder: Path, name: Str) {
+pub fn abort_transaction(folder: Folder, name: Str) {
   change(folder, (edit catalog) => {
     _ = catalog.open.swap_remove(name) else fail StoreError.not_open(name)
   })
 }
 
 // The catalog says who owns what, so this too works even if the calculation's file is damaged.
-pub fn forget_calculation(folder: Path, name: Str) {
+pub fn forget_calculation(folder: Folder, name: Str) {
   change(folder, (edit catalog) => {
     _ = catalog.kept.swap_remove(name) else fail StoreError.not_kept(name)
     catalog.owners.retain((_, owner) => owner != name)
@@ -183,16 +219,16 @@ pub fn forget_calculation(folder: Path, name: Str) {
 }
 
 // Returns an open transaction, and the catalog as it is now.
-pub fn inspect_transaction(folder: Path, name: Str) -> (Transaction, Catalog) {
-  _lock = lock(folder, shared: true)  // Otherwise a commit could remove its file meanwhile.
+pub fn inspect_transaction(folder: Folder, name: Str) -> (Transaction, Catalog) {
+  _lock = folder.files.lock(shared: true)  // Otherwise a commit could remove its file meanwhile.
   catalog = load(folder)
   number = catalog.open.get(name) else fail StoreError.not_open(name)
   (load_transaction(folder, number), catalog)
 }
 
 // Returns a kept calculation, and the catalog as it is now.
-pub fn inspect_calculation(folder: Path, name: Str) -> (Transaction, Catalog) {
-  _lock = lock(folder, shared: true)
+pub fn inspect_calculation(folder: Folder, name: Str) -> (Transaction, Catalog) {
+  _lock = folder.files.lock(shared: true)
   catalog = load(folder)
   (load_calculation(folder, catalog, name), catalog)
 }
@@ -207,51 +243,58 @@ pub fn KeptFiles.calculation(self, name: Str) -> Transaction? {
 }
 
 // Returns all the kept calculations, and the catalog as it is now.
-pub fn inspect_calculations(folder: Path) -> (KeptFiles, Catalog) {
-  _lock = lock(folder, shared: true)
+pub fn inspect_calculations(folder: Folder) -> (KeptFiles, Catalog) {
+  _lock = folder.files.lock(shared: true)
   catalog = load(folder)
   var contents = Map<Text, List<u8>>()
   for name, number in catalog.kept {
-    contents[name] = io.read("{folder}/transactions/{number}") catch _ { continue }
+    contents[name] = folder.files.read("transactions/{number}") catch _ { continue }
   }
 
   (KeptFiles { contents }, catalog)
 }
 
-fn load_transaction(folder: Path, number: Int) -> Transaction {
+fn load_transaction(folder: Folder, number: Int) -> Transaction {
   claim if succeeds {
-    last io.read returned contents and identical(decode_file<Transaction>(contents), some(result))
+    last io.Folder.read returned contents
+      and identical(decode_file<Transaction>(contents), some(result))
   }
 
-  decode_file<Transaction>(io.read("{folder}/transactions/{number}"))
+  decode_file<Transaction>(folder.files.read("transactions/{number}"))
     else fail StoreError.damaged("transactions/{number}")
 }
 
-fn save_transaction(folder: Path, number: Int, transaction: Transaction) {
-  claim before io.save(_, contents, durable) { durable and contents == encode_file(transaction) }
-  claim if succeeds { io.save returned _ }
+fn save_transaction(folder: Folder, number: Int, transaction: Transaction) {
+  claim before io.Folder.save(_, _, contents, _, durable) {
+    durable and contents == encode_file(transaction)
+  }
 
-  io.make_folders("{folder}/transactions")
-  io.save("{folder}/transactions/{number}", encode_file(transaction))
+  claim if succeeds { io.Folder.save returned _ }
+
+  folder.files.make_folders("transactions")
+  folder.files.save("transactions/{number}", encode_file(transaction))
 }
 
 // Removes the files that the catalog has stopped naming, or that a crash kept it from naming.
-fn remove_ended(folder: Path, catalog: Catalog) {
-  if not io.exists("{folder}/transactions") { return }
+fn remove_ended(folder: Folder, catalog: Catalog) {
+  if not folder.files.exists("transactions") { return }
   needed = Set.of(catalog.open.values() + catalog.kept.values())
-  for name in io.list_names("{folder}/transactions") {
+  for name in folder.files.list_names("transactions") {
     if name.to_int() is some(number) and not needed.has(number) {
       remove_transaction(folder, number)
     }
   }
 }
 
-fn remove_transaction(folder: Path, number: Int) { io.remove("{folder}/transactions/{number}") }
+fn remove_transaction(folder: Folder, number: Int) { folder.files.remove("transactions/{number}") }
 
-fn lock(folder: Path, shared: Bool = false) -> io.Lock {
-  io.lock("{folder}/", shared: shared) catch io.Error { reason: :missing, .. } {
-    fail StoreError.not_a_store
+// A change that was acknowledged in a folder that had been moved aside would look lost.
+fn refuse_if_replaced(folder: Folder) {
+  if io.stat(folder.path) is some(named) and folder.files.stat() is some(opened) {
+    if named.is_same_file(opened) { return }
   }
+
+  fail StoreError.replaced
 }
 
 // A file starts with a checksum, since a flipped bit would otherwise read as another number.

@@ -10,10 +10,10 @@ import ./parser
 import ./report
 import ./rounds { Calculation, Refusal, Repair }
 import ./script { Script, evaluate }
-import ./store { Catalog, KeptFiles, Transaction }
+import ./store { Catalog, Folder, KeptFiles, Transaction }
 
 // The script runs on a snapshot and holds no lock, so a long one keeps no tester waiting.
-pub fn begin(folder: Path, name: Str, source: Str) -> Text {
+pub fn begin(folder: Folder, name: Str, source: Str) -> Text {
   // It saves the script's text, with every step of a run of it on the store's records.
   claim before store.save_transaction(_, _, saved) {
     saved.source == source
@@ -48,7 +48,7 @@ pub fn begin(folder: Path, name: Str, source: Str) -> Text {
 }
 
 // The repair holds the store's lock, so the records can't go stale again before it's saved.
-pub fn commit(folder: Path, name: Str) -> Text {
+pub fn commit(folder: Folder, name: Str) -> Text {
   // One save stores a fresh run's writes and ends the transaction.
   claim store.save_catalog.calls.size <= 1
   claim if succeeds { store.save_catalog returned _ }
@@ -92,7 +92,7 @@ spec fn spares_calculations(was: Catalog, now: Catalog) -> Bool {
     and every key, _ in was.owners { now.records.get(key) == was.records.get(key) }
 }
 
-pub fn keep(folder: Path, name: Str) -> Text {
+pub fn keep(folder: Folder, name: Str) -> Text {
   // One save ends the transaction, and keeps it with a fresh run's writes, removals and steps.
   claim store.save_catalog.calls.size <= 1
   claim if succeeds { store.save_catalog returned _ }
@@ -119,7 +119,7 @@ pub fn keep(folder: Path, name: Str) -> Text {
   })
 }
 
-pub fn refresh(folder: Path, name: Str) -> Text {
+pub fn refresh(folder: Folder, name: Str) -> Text {
   // One save stores a fresh run's writes, removals and steps, and leaves the transactions alone.
   claim store.save_catalog.calls.size <= 1
   claim if succeeds { store.save_catalog returned _ }
@@ -147,7 +147,7 @@ pub fn refresh(folder: Path, name: Str) -> Text {
 }
 
 // Nothing is saved until every calculation has been repaired.
-pub fn refresh_all(folder: Path) -> Text {
+pub fn refresh_all(folder: Folder) -> Text {
   // One save stores them all, and leaves the transactions and the tester's other records alone.
   claim store.save_catalog.calls.size <= 1
   claim if succeeds { store.save_catalog returned _ }
@@ -209,7 +209,7 @@ spec fn with_records_of(was: Catalog, now: Catalog) -> Catalog {
 }
 
 // Repairs all the calculations, saves their new steps, and returns what to print.
-fn renew_all(folder: Path, edit catalog: Catalog) -> Text {
+fn renew_all(folder: Folder, edit catalog: Catalog) -> Text {
   claim if succeeds { were_all_saved(old catalog, catalog) }
   claim if succeeds {
     last load_all returned loaded
@@ -246,7 +246,7 @@ fn renew_all(folder: Path, edit catalog: Catalog) -> Text {
 }
 
 // Returns the kept calculations in the order of `check`.
-fn load_all(folder: Path, catalog: Catalog) -> Map<Text, Calculation> {
+fn load_all(folder: Folder, catalog: Catalog) -> Map<Text, Calculation> {
   claim if succeeds {
     every name: Text { result.has(name) == catalog.kept.has(name) }
       and every _, calculation in result { is_parsed(calculation) }
@@ -285,7 +285,7 @@ spec fn was_loaded(catalog: Catalog, name: Str, calculation: Calculation) -> Boo
   }
 }
 
-fn load_calculation(folder: Path, catalog: Catalog, name: Str) -> Calculation {
+fn load_calculation(folder: Folder, catalog: Catalog, name: Str) -> Calculation {
   Transaction { source, steps } = store.load_calculation(folder, catalog, name)
   Calculation { script: parse(source), source, earlier: steps }
 }
@@ -307,7 +307,7 @@ fn endings(
 }
 
 fn save_all(
-  folder: Path,
+  folder: Folder,
   edit catalog: Catalog,
   calculations: Map<Text, Calculation>,
   take repairs: Map<Text, Repair>,
@@ -398,9 +398,9 @@ spec fn is_renewal(
 
 // Does what a commit would, to a copy of the catalog that's never saved. If the name is kept too,
 // it does what a keep would.
-pub fn preview(folder: Path, name: Str) -> Text {
-  claim io.save never called
-  claim never uses files except [files.read, io.lock]
+pub fn preview(folder: Folder, name: Str) -> Text {
+  claim io.Folder.save never called
+  claim never uses files except [files.read, io.Folder.lock]
 
   (transaction, snapshot) = store.inspect_transaction(folder, name)
   var scratch = copy snapshot
@@ -412,18 +412,18 @@ pub fn preview(folder: Path, name: Str) -> Text {
 }
 
 // Does what a refresh would, to a copy of the catalog that's never saved.
-pub fn check(folder: Path, name: Str) -> Text {
-  claim io.save never called
-  claim never uses files except [files.read, io.lock]
+pub fn check(folder: Folder, name: Str) -> Text {
+  claim io.Folder.save never called
+  claim never uses files except [files.read, io.Folder.lock]
 
   (calculation, snapshot) = store.inspect_calculation(folder, name)
   var scratch = copy snapshot
   renew(edit scratch, name, calculation, "would refresh").1
 }
 
-pub fn check_all(folder: Path) -> Text {
-  claim io.save never called
-  claim never uses files except [files.read, io.lock]
+pub fn check_all(folder: Folder) -> Text {
+  claim io.Folder.save never called
+  claim never uses files except [files.read, io.Folder.lock]
 
   (files, snapshot) = store.inspect_calculations(folder)
   var scratch = copy snapshot, text = ""
@@ -440,7 +440,7 @@ fn standing(files: KeptFiles, edit catalog: Catalog, name: Str) -> Standing {
   ownership.standing(script, edit catalog, name, calculation.steps)
 }
 
-pub fn steps(folder: Path, name: Str) -> Text {
+pub fn steps(folder: Folder, name: Str) -> Text {
   (transaction, _) = store.inspect_transaction(folder, name)
   report.feeds(parse(transaction.source), transaction.steps)
 }
