@@ -609,6 +609,31 @@ test "a record that changes hands is removed by one and written by the other" wi
   })
 }
 
+const hemmed_body = `
+  if exists [top_down] {
+    [hem] = [chest] + 8
+  } else {
+    [chest] = 200
+  }
+  `
+
+test "a calculation can hand a record over, and then read it" with scenarios {
+  (body_name, yoke_name) = each(("body", "yoke"), ("yoke", "body"))
+  scenarios.run(main, autostart: false, () => {
+    expect output("init") == ""
+    _ = keep_script(body_name, hemmed_body)
+    _ = keep_script(yoke_name, `if exists [top_down] { [chest] = 208 }`)
+    expect output("set top_down 1") == ""
+    expect output("refresh")
+      == [
+        "refreshed {body_name}: 0 reused, 1 rerun, 1 new, 1 dropped, 1 write, 1 removed\n",
+        "refreshed {yoke_name}: 0 reused, 1 rerun, 1 new, 0 dropped, 1 write, 0 removed\n",
+      ].sorted().join("")
+    expect output("list") == "chest = 208\nhem = 216\ntop_down = 1\n"
+    expect run_command("db set chest 1") == owned("chest", yoke_name)
+  })
+}
+
 fn store_files() -> List<List<u8>?> {
   paths = List.filled_by(12, number => "db/transactions/{number}") + ["db/catalog"]
   paths.map(path => scenarios.read_file_bytes(path))

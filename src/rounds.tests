@@ -90,6 +90,18 @@ test "nor does it if its first writer goes on to need it" {
   ) == "a = 2, c = 1, x = 2"
 }
 
+test "a record can go to one that reads it too, from one that can't run without it" {
+  yoke = each(
+    `if [top_down] { [chest] = 208  [neck] = [chest] / 2 }`,
+    `if [top_down] { [chest] = 208 }  [neck] = [chest] / 2`,
+  )
+  expect in_any_order(
+    "chest = 200\ntop_down = 1",
+    [("chest", "body")],
+    [("body", `if [top_down] { [hem] = [chest] + 8 } else { [chest] = 200 }`), ("yoke", yoke)],
+  ) == "chest = 208, hem = 216, neck = 104, top_down = 1"
+}
+
 test "a record that its owner still writes is refused to another" {
   expect in_any_order(
     "x = 1",
