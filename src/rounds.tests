@@ -1,4 +1,5 @@
 import ./parser
+import ./plans { Plan }
 
 // Refreshes calculations that have no saved steps, in the order given, and lists the records.
 // `owners` has pairs of a key and its owner.
@@ -145,4 +146,23 @@ test "a chain that needs more than the spare rounds still settles" {
   last = spare_rounds + 10
   chain = List.filled_by(last, at => ("{at}", "[n/{at}] = [n/{at + 1}] + 1"))
   expect refreshed("n/{last} = 0", [], chain).starts_with("n/0 = {last}, ")
+}
+
+// They're in the order of their names, as in a store.
+fn calculations_of(plan: Plan) -> Map<Text, Calculation> {
+  Map.of(plan.calculations.sorted_by(planned => planned.name[..]), planned => {
+    source = planned.source()
+    (planned.name, Calculation { source, script: parser.parse(source), earlier: Steps() })
+  })
+}
+
+fn records_after(plan: Plan, calculations: Map<Text, Calculation>) -> Records {
+  var catalog = Catalog { records: plan.stored, owners: plan.owners }
+  _ = refresh(edit catalog, calculations)
+  catalog.records
+}
+
+test "if no record depends on itself, they get their answer, whoever owned what" {
+  plan = Plan(u64(each(0..2000)))
+  expect records_after(plan, calculations_of(plan)) == plan.expected
 }
