@@ -26,7 +26,7 @@
 - `check` judges each calculation on today's records. One that only reads a stale one is current until that one is refreshed.
 - `refresh` with no name lets each calculation see the others' new records, whatever their names. It goes round them in the order of `check`, and repairs one again if a record that it read has changed. So it can succeed where `check` says `fails`, and fail where `check` doesn't.
 - Only a calculation's last round counts. Its line compares that with its last keep or refresh, and nothing that an earlier round wrote or took over is stored. In every round, rule 2's "unchanged" means since that keep or refresh, so a step whose inputs differ from then may be worked out in more than one round.
-- In `refresh` with no name, a calculation may take a record that another stops writing. That counts as removed for the one, and as a write for the other.
+- In `refresh` with no name, a calculation may take a record that another stops writing, even if that one now needs to read it. That counts as removed for the one, and as a write for the other. If both end up writing it, the refresh fails, and the error names the one that didn't own it.
 - A calculation whose file is damaged or can't be read `fails` in `check`. It still owns its records, and can be forgotten or replaced.
 - A transaction keeps the script as it was at `begin`. Editing the file later has no effect on it.
 - A transaction that an earlier build began can be committed or kept by a later one.

@@ -26,6 +26,13 @@ pub data Repair { outcome: Outcome, lookups: Lookups }
 
 type Attempt = repaired(Repair) | refused(Problem)
 
+type Progress {
+  repairs: Map<Text, Repair> = Map(),
+
+  // These have no run to go by. Their rows are there to be read, but keep no other writer out.
+  yielding: Set<Text> = Set(),
+}
+
 // The calculation is current, and has the writes and the steps of a fresh run without its records.
 pub spec fn is_refreshed(
   script: Script,
@@ -100,24 +107,23 @@ pub fn refresh(edit catalog: Catalog, calculations: Map<Text, Calculation>) -> M
   }
 
   was = copy catalog
-  var repairs = Map<Text, Repair>(), rounds = 0
-  while not calculations.all((name, _) => is_settled(repairs, catalog, name)) {
+  var progress = Progress {}, rounds = 0
+  while not calculations.all((name, _) => progress.is_settled(catalog, name)) {
     invariant only_changes_theirs(was, catalog, calculations)
-    invariant are_in_place(repairs, catalog, calculations)
+    invariant are_in_place(progress.repairs, catalog, calculations)
 
     var changing = List<Text>(), refusal: Refusal? = none
     for name, calculation in calculations {
       invariant only_changes_theirs(was, catalog, calculations)
-      invariant are_in_place(repairs, catalog, calculations)
+      invariant are_in_place(progress.repairs, catalog, calculations)
 
-      if is_settled(repairs, catalog, name) { continue }
-      repairs.swap_remove(name)
-      prove are_in_place(repairs, catalog, calculations) and not repairs.has(name)
-      (attempt, has_changed) = take_turn(edit catalog, was, name, calculation)
-      prove are_in_place(repairs, catalog, calculations)
-      if has_changed { changing.push(name) }
+      if progress.is_settled(catalog, name) { continue }
+      progress.repairs.swap_remove(name)
+      (attempt, has_changed) = progress.take_turn(edit catalog, was, name, calculation)
+      has_given_way = progress.note_whether_yielding(name, attempt)
+      if has_changed or has_given_way { changing.push(name) }
       match take attempt {
-        :repaired(repair) => repairs[name] = repair
+        :repaired(repair) => progress.repairs[name] = repair
         :refused(problem) => if refusal is none { refusal = :refused(name, problem) }
       }
     }
@@ -131,6 +137,7 @@ pub fn refresh(edit catalog: Catalog, calculations: Map<Text, Calculation>) -> M
     }
   }
 
+  repairs = take progress.repairs
   prove every name, calculation in calculations {
     repairs.get(name) is some(repair)
       and is_refreshed(calculation.script, calculation.earlier, catalog, name, repair.outcome.steps)
@@ -141,14 +148,28 @@ pub fn refresh(edit catalog: Catalog, calculations: Map<Text, Calculation>) -> M
   repairs
 }
 
-fn is_settled(repairs: Map<Text, Repair>, catalog: Catalog, name: Str) -> Bool {
-  repair = repairs.get(name) else return false
+fn Progress.is_settled(self, catalog: Catalog, name: Str) -> Bool {
+  repair = @repairs.get(name) else return false
   repair.lookups.agree_with(catalog.records)
+}
+
+// Returns true if it has only now begun to yield, which may let in a writer that it kept out.
+fn Progress.note_whether_yielding(edit self, name: Str, attempt: Attempt) -> Bool {
+  if attempt is :refused(:stopped(_) | :feedback(_)) { return @yielding.add(name) }
+  @yielding.swap_remove(name)
+  false
+}
+
+// A record's old owner can always take it back, if it turns out to write it after all.
+fn Progress.may_write(self, catalog: Catalog, was: Catalog, name: Str, key: Str) -> Bool {
+  holder = catalog.owners.get(key) else return true
+  @yielding.has(holder) or was.owners.get(key) == name
 }
 
 // Repairs one calculation on the records as they are so far. Also says whether that changed its
 // own.
-fn take_turn(
+fn Progress.take_turn(
+  edit self,
   edit catalog: Catalog,
   was: Catalog,
   name: Str,
@@ -184,8 +205,15 @@ fn take_turn(
   }
 
   // Even if one of its records is taken, the owner sees the rest, and may let go because of them.
-  free = outcome.writes.filter((key, _) => not catalog.owners.has(key))
-  attempt = judge(calculation.script, catalog, outcome)
+  var free = outcome.writes.filter((key, _) => @may_write(catalog, was, name, key))
+  attempt = judge(calculation.script, catalog, free, outcome)
+
+  // One that yields takes nothing, or two could take a record from each other for ever.
+  if attempt is :refused(:feedback(_)) { free.retain((key, _) => not catalog.owners.has(key)) }
+  for key, _ in free {
+    if catalog.owners.get(key) is some(holder) { @repairs.swap_remove(holder) }
+  }
+
   ownership.deposit(edit catalog, name, free)
   (attempt, free != held)
 }
@@ -214,15 +242,18 @@ fn release(edit catalog: Catalog, was: Catalog, name: Str) -> Records {
   held
 }
 
-fn judge(script: Script, others: Catalog, take outcome: Outcome) -> Attempt {
+// `free` has those of its writes that it may make.
+fn judge(script: Script, others: Catalog, free: Records, take outcome: Outcome) -> Attempt {
   claim if result is :repaired(repair) {
     identical(repair.outcome, outcome)
-      and every key, _ in outcome.writes { not others.owners.has(key) }
+      and every key, _ in outcome.writes { free.has(key) }
       and if is_outcome_of(script, others.records, outcome) { is_self_contained(script, repair) }
   }
 
-  ownership.refuse_if_any_owned(others, outcome.writes) catch conflict {
-    return :refused(:owned(conflict))
+  for key, _ in outcome.writes {
+    if not free.has(key) {
+      return :refused(:owned(AlreadyOwned { key, owner: others.owners[key] }))
+    }
   }
 
   ownership.refuse_feedback(script, outcome) catch early { return :refused(:feedback(early)) }

@@ -111,6 +111,31 @@ test "a record that its owner still writes is refused to another" {
   ) fails Refusal.refused("A", :owned(AlreadyOwned { key: "x", owner: "B" }))
 }
 
+test "an owner that fails at first gets its record back once it can run" {
+  // Until B has `x` again, C's record tells A to go on writing it.
+  expect in_any_order(
+    "c = 0\nx = 0",
+    [("c", "C"), ("x", "B")],
+    [("A", `[a] = 5  if [c] == 0 { [x] = 0 }`), ("B", "[x] = [a]"), ("C", "[c] = [x]")],
+  ) == "a = 5, c = 5, x = 5"
+}
+
+test "two that both end up writing a record are refused, even if its owner failed at first" {
+  expect in_any_order(
+    "x = 1",
+    [("x", "B")],
+    [("A", "[a] = 5  [x] = 2"), ("B", "[x] = [a]")],
+  ) fails Refusal.refused("A", :owned(AlreadyOwned { key: "x", owner: "B" }))
+}
+
+test "two that feed on one record don't take it from each other for ever" {
+  expect in_any_order(
+    "",
+    [],
+    [("A", "[x] = exists [x] + 1"), ("B", "[x] = exists [x] + 3")],
+  ) fails Refusal.refused(_, :feedback(_))
+}
+
 test "a second round doesn't let a calculation feed on itself" {
   expect in_any_order("x = 1", [], [("A", "[x] = [x]"), ("B", "[b] = 1")]) fails Refusal.refused(
     "A",
