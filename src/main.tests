@@ -689,6 +689,36 @@ test "two that feed each other for ever can only be refreshed by name" with scen
   })
 }
 
+const demo_sweater: [u8] = embed "../demo/sweater.script"
+const demo_measurements: [u8] = embed "../demo/measurements.txt"
+
+test "the error names the measurement that's missing, and not a reader of the table"
+    with scenarios {
+  with_store(() => {
+    scenarios.write_file("sweater", demo_sweater)
+    scenarios.write_file("measurements", demo_measurements)
+    for command in ["load measurements", "begin sweater sweater", "keep sweater"] {
+      _ = output(command)
+    }
+
+    _ = keep_script("balls", `for s in 1 to [sizes] { [balls/{s}] = [table/{s}/cast_on] / 20 }`)
+    expect output("set sizes 4") == ""
+    expect_none_refreshed(
+      `sweater: line 6, size 4: width = [body/{size}/bust] + [ease]: [body/4/bust] is missing`
+    )
+  })
+}
+
+test "the error leaves out one that only reads two that never settle" with scenarios {
+  with_store(() => {
+    expect output("set b 1") == ""
+    _ = keep_script("a", "[a] = [b] + 1")
+    _ = keep_script("b", "[b] = [a]")
+    _ = keep_script("c", "[c] = [a]")
+    expect_none_refreshed("a, b: kept calculations feed each other, and their records don't settle")
+  })
+}
+
 table Concurrent | arguments: Str {
   set            | "db set bust 110"
   load           | "db load corrections"
