@@ -70,6 +70,22 @@ pub fn Store.refresh_all(edit self, order: [Text]) -> Text fails Unrefreshed {
   @kept.keys().sorted().map(name => "refreshed {name}: {lines[name]}\n").join("")
 }
 
+// Those that can't be refreshed, leaving out any whose script names the table of one that wasn't.
+pub fn Store.unrefreshable(self, order: [Text]) -> List<Text> {
+  var after = copy self, failed = List<Text>(), left = List<Text>()
+  for name in order {
+    source = model.source(@kept[name].lines)
+    if not left.any(table => source.contains("[{table}/")) {
+      _ = after.refresh(name) catch _ { failed.push(name) }
+      if not failed.has(name) { continue }
+    }
+
+    left.push(name)
+  }
+
+  failed
+}
+
 pub data Unrefreshed { name: Text }
 
 fn Store.calculate(edit self, name: Str, saved: Saved) -> Text {

@@ -1264,9 +1264,10 @@ fn compare_refreshing_all(seed: u64, batches: Int) -> List<Text> {
     trial.fill_in(order + ["t"])
     outcome = run_command("db refresh")
     expected = trial.plain.refresh_all(order) catch first {
-      // One that reads the first to fail may fail too.
+      // A later one may fail too, for a reason of its own.
       expect outcome.exit_code == 1 and outcome.stdout == ""
-      suspects = order[order.find(first.name) else panic("it's kept")..]
+      suspects = trial.plain.unrefreshable(order)
+      expect suspects.first() == first.name
       expect suspects.any(name => outcome.stderr.starts_with("restitch: can't refresh {name}: "))
       expect records.parse(output("list")) == trial.plain.stored
       trial.met.push("refusal")

@@ -79,3 +79,43 @@ fn Plan.add_write(edit self, edit rng: random.Rng, writer: Int, key: Str, value:
     @owners[key] = owner.name
   }
 }
+
+// Gives one calculation a step that can't be worked out, and returns its name.
+pub fn Plan.break_one(edit self, seed: u64) -> Text {
+  var rng = random.new(seed)
+  edit broken = @calculations[rng.below(@calculations.size)]
+  step = if rng.below(2) == 0 { "y = [m/2]" } else { "y = 1 / 0" }
+  broken.lines.insert(rng.below(broken.lines.size + 1), step)
+  broken.name
+}
+
+// Adds a ring of calculations that never settle, and returns their names in order. Some of the
+// others come to read it, and it has branches that would read them.
+pub fn Plan.add_ring(edit self, seed: u64) -> List<Text> {
+  var rng = random.new(seed), ring: List<Text> = ["AA", "BB", "CC", "DD"]
+  rng.shuffle(edit ring)
+  ring.truncate(2 + rng.below(3))
+  for edit reader in @calculations {
+    key = "{reader.name}/1"
+    member = ring[rng.below(ring.size)]
+    match rng.below(4) {
+      0 => reader.lines.push("[{key}] = [{member}]")
+      1 => reader.lines.push("[{key}] = 1 / ([{member}] < 0)")
+      2 => reader.lines.push("[{key}] = [{member}]  if 0 \{ [spare] = 1 }")
+      else => {}
+    }
+  }
+
+  for at, name in ring {
+    @stored[name] = 0
+    @owners[name] = name
+    next = ring[(at + 1) % ring.size]
+    @calculations.push(Planned {
+      name,
+      lines: ["[{name}] = [{next}] + exists [spare] + {Int(at == 0)}"],
+      former_lines: ["x = [{@calculations[rng.below(@calculations.size)].name}/1]"],
+    })
+  }
+
+  ring.sorted()
+}

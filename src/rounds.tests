@@ -191,3 +191,29 @@ test "if no record depends on itself, they get their answer, whoever owned what"
   plan = Plan(u64(each(0..2000)))
   expect records_after(plan, calculations_of(plan)) == plan.expected
 }
+
+test "if one is broken, it gets the blame, whatever that does to its readers" {
+  seed = u64(each(0..2000))
+  var plan = Plan(seed)
+  broken = plan.break_one(seed + 2000)
+  calculations = calculations_of(plan)
+  _ = records_after(plan, calculations) catch reason {
+    expect reason is :refused(name, :stopped(_)) and name == broken
+    return
+  }
+
+  panic("the refresh should have failed")
+}
+
+test "if a ring never settles, all of it gets the blame, and none of its readers" {
+  seed = u64(each(0..100))
+  var plan = Plan(seed)
+  ring = plan.add_ring(seed + 2000)
+  calculations = calculations_of(plan)
+  _ = records_after(plan, calculations) catch reason {
+    expect reason == :unsettled(ring)
+    return
+  }
+
+  panic("the refresh should have failed")
+}
