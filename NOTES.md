@@ -1,7 +1,7 @@
 # Notes
 
 ## Open questions about the spec
-- **What should `refresh` with no name do if calculations feed each other and never settle?** It fails, names them and changes nothing, since storing them would leave one stale and break rule 8. It can't tell "never" from "very late", so it gives up after a round for each calculation and 1,000 more. `refresh NAME` still works on each.
+None.
 
 ## Rules that must always hold
 1. A commit writes exactly the whole numbers that a fresh run at that moment would write.
@@ -13,6 +13,7 @@
 7. A stitch count is never silently wrong: rounding lands on a whole repeat, and a number that's too large or a file that's damaged is an error.
 8. After a keep or a refresh, a calculation is current, and its records are exactly what a fresh run without them would write. After `refresh` with no name, that's true of all of them at once.
 9. Nothing else changes a record while a calculation owns it.
+10. A failed `refresh` never blames a calculation that only reads one that can't be refreshed.
 
 ## Other rules
 - A step in a branch that's taken only now has nothing to rerun, so it's listed as a fourth kind, `new`.
@@ -27,6 +28,8 @@
 - `refresh` with no name lets each calculation see the others' new records, whatever their names. It goes round them in the order of `check`, and repairs one again if a record that it read has changed. So it can succeed where `check` says `fails`, and fail where `check` doesn't.
 - Only a calculation's last round counts. Its line compares that with its last keep or refresh, and nothing that an earlier round wrote or took over is stored. In every round, rule 2's "unchanged" means since that keep or refresh, so a step whose inputs differ from then may be worked out in more than one round.
 - In `refresh` with no name, a calculation may take a record that another stops writing, even if that one now needs to read it. That counts as removed for the one, and as a write for the other. If both end up writing it, the refresh fails, and the error names the one that didn't own it.
+- If calculations feed each other and never settle, `refresh` with no name fails, names them and changes nothing, since storing them would leave one stale and break rule 8. It can't tell "never" from "very late", so it gives up after a round for each kept calculation and 1,000 more. `refresh NAME` still works on each.
+- If several calculations have faults of their own, the error names any that don't settle, and otherwise the first in the order of `check`. Among those that read each other, it prefers one whose failing step owes nothing to the others, and then one that lacks a record which none of them could write.
 - A calculation whose file is damaged or can't be read `fails` in `check`. It still owns its records, and can be forgotten or replaced.
 - A transaction keeps the script as it was at `begin`. Editing the file later has no effect on it.
 - A transaction that an earlier build began can be committed or kept by a later one.

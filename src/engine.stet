@@ -3,6 +3,7 @@
 // A repair follows the script as a fresh run would, but takes a step's number from the earlier run
 // whenever its inputs are the same. Inputs are compared by value, so a change stops spreading at a
 // step that rounds it away. Nothing else is carried over, and least of all the earlier writes.
+import graph
 import ./fresh
 import ./records { Records }
 import ./script { Expr, Fault, Input, KeyPattern, Script, Statement, evaluate, key_of }
@@ -96,8 +97,61 @@ pub data Outcome { steps: Steps, writes: Records }
 // Whether a step of the earlier run has no place in this one.
 pub fn Outcome.has_dropped(self, id: StepId) -> Bool { not @steps.has(id) }
 
-// The step that a run couldn't get past.
-pub data Stopped { id: StepId, inputs: List<Int?>, fault: Fault }
+// The step that a run couldn't get past, and those that it had taken.
+pub data Stopped {
+  id: StepId,
+  inputs: List<Int?>,
+  feeders: List<Size?>,
+  under: Size?,
+  fault: Fault,
+  taken: Steps = Map(),
+}
+
+// Returns the key of the record that it lacked, if that's why it stopped.
+pub fn Stopped.missing_key(self, script: Script) -> Text? {
+  :missing(position) = @fault else return none
+  :record(pattern) = script.formulas[@id.formula].inputs[position] else return none
+  filled_key(pattern, @inputs)
+}
+
+// Returns the keys that the run looked up in the store.
+pub fn Stopped.lookups(self, script: Script) -> List<Text> {
+  @lookups_at(script, List.filled_by(@taken.size, position => position))
+}
+
+// Returns just those that fed the step, or an `if` or a `for` that led to it.
+pub fn Stopped.causes(self, script: Script) -> List<Text> {
+  positions = graph.reachable(predecessors(@feeders, @under), position => {
+    step = @taken.value_at(position)
+    predecessors(step.feeders, step.under)
+  })
+
+  @lookups_at(script, positions.keys())
+}
+
+fn predecessors(feeders: [Size?], under: Size?) -> List<Int> {
+  (feeders + [under]).filter_map(position => position)
+}
+
+// The step that it stopped at always counts.
+fn Stopped.lookups_at(self, script: Script, positions: [Int]) -> List<Text> {
+  var keys = Set.of(unfed_keys(script, @id, @inputs, @feeders))
+  for position in positions {
+    step = @taken.value_at(position)
+    keys.extend(unfed_keys(script, @taken.key_at(position), step.inputs, step.feeders))
+  }
+
+  keys.into_list()
+}
+
+fn unfed_keys(script: Script, id: StepId, values: [Int?], feeders: [Size?]) -> List<Text> {
+  var keys = List<Text>()
+  for at, input in script.formulas[id.formula].inputs {
+    if input is :record(pattern) and feeders[at] is none { keys.push(filled_key(pattern, values)) }
+  }
+
+  keys
+}
 
 // What a run only reads.
 data Given { script: read Script, stored: read Records, earlier: read Steps }
@@ -150,7 +204,10 @@ pub fn repair(script: Script, stored: Records, earlier: Steps) -> Outcome {
 
   proof fresh.takes_each_step_once(script, stored)
   var state = Run {}
-  state.block(Given { script, stored, earlier }, Place {}, script.body)
+  state.block(Given { script, stored, earlier }, Place {}, script.body) catch stop {
+    fail Stopped { ..stop, taken: state.steps }
+  }
+
   Outcome { steps: state.steps, writes: state.writes }
 }
 
@@ -341,7 +398,7 @@ fn Run.step(edit self, given: Given, place: Place, formula: Size) -> Step {
   (inputs, feeders, lookups) = @gather(given.stored, given.script.formulas[formula].inputs)
   expr = given.script.formulas[formula].expr
   (value, verdict) = reuse_or_evaluate(given.earlier.get(id), expr, inputs) catch fault {
-    fail Stopped { id, inputs, fault }
+    fail Stopped { id, inputs, feeders, under: place.under, fault }
   }
 
   @taken =

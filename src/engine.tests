@@ -46,6 +46,19 @@ test "a run stops at the step that can't be worked out" {
   }
 }
 
+test "a run that stops says what it looked up, and which of those led to the stop" {
+  script = parser.parse(`a = [x]  b = [y]  [own] = 1  if [z] { c = a + [own] + [gone] }`)
+  stored = records.parse("x = 1\ny = 2\nz = 3")
+  _ = run(script, stored) catch stop {
+    expect stop.missing_key(script) == "gone"
+    expect stop.lookups(script).sorted() == ["gone", "x", "y", "z"]
+    expect stop.causes(script).sorted() == ["gone", "x", "z"]
+    return
+  }
+
+  panic("the run should have stopped")
+}
+
 // Runs a script on the records `before`, and repairs it for `after`.
 fn repaired(source: Str, before: Str, after: Str) -> Outcome {
   repair(parser.parse(source), records.parse(after), fresh(source, before).steps)

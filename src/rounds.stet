@@ -3,7 +3,9 @@
 // One may read what another writes, and that only shows as they run. So this goes round them, and
 // repairs one again whenever a record that it looked up has changed. Each repair is compared with
 // the saved steps, and takes the place of the one before it.
+import ./blame
 import ./engine { Outcome, Steps, Stopped }
+import ./feeding { Writers }
 import ./fresh
 import ./ownership { AlreadyOwned, Feedback }
 import ./records { Records }
@@ -16,7 +18,7 @@ pub type Problem = stopped(Stopped) | feedback(Feedback) | owned(AlreadyOwned)
 
 pub type Refusal =
   | refused(name: Text, Problem)
-  | unsettled(names: List<Text>)  // These still changed records in the last round.
+  | unsettled(names: List<Text>)  // These kept changing each other's records.
 
 // What a run got from the store.
 pub data Lookups { found: Records, missing: Set<Text> }
@@ -24,13 +26,30 @@ pub data Lookups { found: Records, missing: Set<Text> }
 // A repair that may be stored, for as long as the records agree with its lookups.
 pub data Repair { outcome: Outcome, lookups: Lookups }
 
-type Attempt = repaired(Repair) | refused(Problem)
+// A run that can't be stored, and the keys of the records that brought it to that.
+pub data Setback { problem: Problem, keys: List<Text> }
 
-type Progress {
+type Attempt = repaired(Repair) | refused(Setback)
+
+// What has come of each calculation's last turn.
+pub data Progress {
   repairs: Map<Text, Repair> = Map(),
+  setbacks: Map<Text, Setback> = Map(),
 
   // These have no run to go by. Their rows are there to be read, but keep no other writer out.
   yielding: Set<Text> = Set(),
+
+  // Those that still changed records as the rounds ran out, with the keys of those records.
+  restless: Map<Text, Set<Text>> = Map(),
+}
+
+pub fn Progress.is_in_trouble(self, name: Str) -> Bool {
+  @setbacks.has(name) or @restless.has(name)
+}
+
+pub fn Progress.keys_needed(self, name: Str) -> List<Text> {
+  if @repairs.get(name) is some(repair) { return repair.lookups.keys() }
+  @setbacks.get(name).map(setback => copy setback.keys) else []
 }
 
 // The calculation is current, and has the writes and the steps of a fresh run without its records.
@@ -107,33 +126,15 @@ pub fn refresh(edit catalog: Catalog, calculations: Map<Text, Calculation>) -> M
   }
 
   was = copy catalog
-  var progress = Progress {}, rounds = 0
+  var writers = Writers(), progress = Progress {}
+  for at, name in calculations.keys() { writers.add(at, calculations[name].script) }
   while not calculations.all((name, _) => progress.is_settled(catalog, name)) {
     invariant only_changes_theirs(was, catalog, calculations)
     invariant are_in_place(progress.repairs, catalog, calculations)
 
-    var changing = List<Text>(), refusal: Refusal? = none
-    for name, calculation in calculations {
-      invariant only_changes_theirs(was, catalog, calculations)
-      invariant are_in_place(progress.repairs, catalog, calculations)
-
-      if progress.is_settled(catalog, name) { continue }
-      progress.repairs.swap_remove(name)
-      (attempt, has_changed) = progress.take_turn(edit catalog, was, name, calculation)
-      has_given_way = progress.note_whether_yielding(name, attempt)
-      if has_changed or has_given_way { changing.push(name) }
-      match take attempt {
-        :repaired(repair) => progress.repairs[name] = repair
-        :refused(problem) => if refusal is none { refusal = :refused(name, problem) }
-      }
-    }
-
-    // A problem only counts once the records have stopped changing, since that may mend it.
-    rounds += 1
-    if changing.is_empty() {
-      if refusal is some(reason) { fail reason }
-    } else if rounds >= calculations.size + spare_rounds {
-      fail Refusal.unsettled(changing)
+    progress.settle(edit catalog, was, calculations, calculations.keys())
+    if calculations.any((name, _) => progress.is_in_trouble(name)) {
+      fail blame.Failure { calculations, writers, progress, catalog }.refusal()
     }
   }
 
@@ -148,16 +149,40 @@ pub fn refresh(edit catalog: Catalog, calculations: Map<Text, Calculation>) -> M
   repairs
 }
 
+// Goes round these calculations until their records stop changing, or the rounds run out. A problem
+// only counts after that, since a change may mend it.
+fn Progress.settle(
+  edit self,
+  edit catalog: Catalog,
+  was: Catalog,
+  calculations: Map<Text, Calculation>,
+  names: [Text],
+) {
+  // A change can take a round for each of them to go all the way around.
+  last_rounds = min(names.size, spare_rounds)
+  var restless = Map<Text, Set<Text>>()
+  for rounds_left in reverse 0..calculations.size + spare_rounds {
+    var has_changed = false
+    for name in names {
+      if @is_settled(catalog, name) { continue }
+      was_yielding = @yielding.has(name)
+      keys = @take_turn(edit catalog, was, name, calculations[name])
+
+      // Beginning to yield is a change too, since it may let another writer in.
+      if keys.is_empty() and (was_yielding or not @yielding.has(name)) { continue }
+      has_changed = true
+      if rounds_left < last_rounds { restless.get_or_insert(name, Set()).extend(keys) }
+    }
+
+    if not has_changed { return }
+  }
+
+  for name, keys in take restless { @restless[name] = keys }
+}
+
 fn Progress.is_settled(self, catalog: Catalog, name: Str) -> Bool {
   repair = @repairs.get(name) else return false
   repair.lookups.agree_with(catalog.records)
-}
-
-// Returns true if it has only now begun to yield, which may let in a writer that it kept out.
-fn Progress.note_whether_yielding(edit self, name: Str, attempt: Attempt) -> Bool {
-  if attempt is :refused(:stopped(_) | :feedback(_)) { return @yielding.add(name) }
-  @yielding.swap_remove(name)
-  false
 }
 
 // A record's old owner can always take it back, if it turns out to write it after all.
@@ -166,29 +191,16 @@ fn Progress.may_write(self, catalog: Catalog, was: Catalog, name: Str, key: Str)
   @yielding.has(holder) or was.owners.get(key) == name
 }
 
-// Repairs one calculation on the records as they are so far. Also says whether that changed its
-// own.
+// Repairs one calculation on the records as they are so far. Returns the keys of those of its own
+// that this has added, changed or removed.
 fn Progress.take_turn(
   edit self,
   edit catalog: Catalog,
   was: Catalog,
   name: Str,
   calculation: Calculation,
-) -> (Attempt, Bool) {
+) -> List<Text> {
   proved require calculation.script.is_numbered()
-
-  claim if result.0 is :repaired(repair) {
-    is_true_repair(calculation, repair)
-      and owns_just(catalog, name, SpecMap.of(repair.outcome.writes))
-  }
-
-  claim every key: Text {
-    if catalog.owners.get(key) == name {
-      (old catalog).owners.get(key) == name or not (old catalog).owners.has(key)
-    } else {
-      is_released(was, old catalog, catalog, name, key)
-    }
-  }
 
   claim identical(catalog, Catalog {
     ..old catalog,
@@ -196,26 +208,81 @@ fn Progress.take_turn(
     owners: catalog.owners,
   })
 
+  @repairs.swap_remove(name)
+  @setbacks.swap_remove(name)
   held = release(edit catalog, was, name)
-  outcome = engine.repair(calculation.script, catalog.records, calculation.earlier) catch stop {
+  (attempt, rows) = @attempt(catalog, was, name, calculation, held)
+  @displace_holders(catalog, name, rows)
+  ownership.deposit(edit catalog, name, rows)
+  if attempt is :refused(Setback { problem: :stopped(_) | :feedback(_), .. }) {
+    @yielding.add(name)
+  } else {
+    @yielding.swap_remove(name)
+  }
+
+  match take attempt {
+    :repaired(repair) => @repairs[name] = repair
+    :refused(setback) => @setbacks[name] = setback
+  }
+
+  differing_keys(held, rows)
+}
+
+// Also returns the rows that the calculation is to have, in place of those that it held.
+fn Progress.attempt(
+  self,
+  others: Catalog,
+  was: Catalog,
+  name: Str,
+  calculation: Calculation,
+  held: Records,
+) -> (Attempt, Records) {
+  proved require calculation.script.is_numbered()
+
+  script = calculation.script
+  outcome = engine.repair(script, others.records, calculation.earlier) catch stop {
     // Its rows stay for those that read them, but it stands in nobody's way with any new ones.
     rows = held.filter((key, _) => was.owners.get(key) == name)
-    ownership.deposit(edit catalog, name, rows)
-    return (:refused(:stopped(stop)), rows != held)
+    return (:refused(Setback { keys: stop.lookups(script), problem: :stopped(stop) }), rows)
   }
 
   // Even if one of its records is taken, the owner sees the rest, and may let go because of them.
-  var free = outcome.writes.filter((key, _) => @may_write(catalog, was, name, key))
-  attempt = judge(calculation.script, catalog, free, outcome)
+  var rows = outcome.writes.filter((key, _) => @may_write(others, was, name, key))
+  attempt = judge(script, others, rows, outcome)
 
   // One that yields takes nothing, or two could take a record from each other for ever.
-  if attempt is :refused(:feedback(_)) { free.retain((key, _) => not catalog.owners.has(key)) }
-  for key, _ in free {
-    if catalog.owners.get(key) is some(holder) { @repairs.swap_remove(holder) }
+  if attempt is :refused(Setback { problem: :feedback(_), .. }) {
+    rows.retain((key, _) => not others.owners.has(key))
   }
 
-  ownership.deposit(edit catalog, name, free)
-  (attempt, free != held)
+  (attempt, rows)
+}
+
+// A repair that has lost one of its records to this calculation can't be stored.
+fn Progress.displace_holders(edit self, catalog: Catalog, name: Str, rows: Records) {
+  for key, _ in rows {
+    holder = catalog.owners.get(key) else continue
+    repair = @repairs.swap_remove(holder) else continue
+    @setbacks[holder] = Setback.for_conflict(AlreadyOwned { key, owner: name }, repair.lookups)
+  }
+}
+
+// It depends on the record's holder too, which might let go if it were out of trouble.
+fn Setback.for_conflict(take conflict: AlreadyOwned, lookups: Lookups) -> Setback {
+  Setback { keys: lookups.keys() + [conflict.key], problem: :owned(conflict) }
+}
+
+fn differing_keys(before: Records, after: Records) -> List<Text> {
+  var keys = List<Text>()
+  for key, value in after {
+    if before.get(key) != value { keys.push(key) }
+  }
+
+  for key, _ in before {
+    if not after.has(key) { keys.push(key) }
+  }
+
+  keys
 }
 
 // Withdraws a calculation's records, and returns them. An ordinary record that it took over in an
@@ -250,14 +317,16 @@ fn judge(script: Script, others: Catalog, free: Records, take outcome: Outcome) 
       and if is_outcome_of(script, others.records, outcome) { is_self_contained(script, repair) }
   }
 
+  lookups = Lookups.of(script, others.records, outcome.steps)
   for key, _ in outcome.writes {
-    if not free.has(key) {
-      return :refused(:owned(AlreadyOwned { key, owner: others.owners[key] }))
-    }
+    if free.has(key) { continue }
+    return :refused(Setback.for_conflict(AlreadyOwned { key, owner: others.owners[key] }, lookups))
   }
 
-  ownership.refuse_feedback(script, outcome) catch early { return :refused(:feedback(early)) }
-  lookups = Lookups.of(script, others.records, outcome.steps)
+  ownership.refuse_feedback(script, outcome) catch early {
+    return :refused(Setback { problem: :feedback(early), keys: lookups.keys() })
+  }
+
   proof lookups_are_enough(script, others.records, outcome, lookups)
   :repaired(Repair { outcome, lookups })
 }
@@ -278,6 +347,8 @@ fn Lookups.of(script: Script, stored: Records, steps: Steps) -> Lookups {
 
   Lookups { found, missing }
 }
+
+fn Lookups.keys(self) -> List<Text> { @found.keys() + @missing.keys() }
 
 fn Lookups.agree_with(self, stored: Records) -> Bool {
   @found.all((key, value) => stored.get(key) == value) and @missing.all(key => not stored.has(key))

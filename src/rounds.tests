@@ -167,6 +167,37 @@ test "a failure between two that feed each other is reported as that failure" {
   ) fails Refusal.refused("A", :stopped(_))
 }
 
+test "of two that read each other, the blame goes to one that isn't waiting for the other" {
+  (sweater_step, balls_step) = each(
+    ("[table] = [bust]", "x = [table]"),
+    ("[table] = [bust]", "x = 8 / [old]"),
+    ("[table] = [bust] + x", "x = [table]"),
+    ("[table] = 1 / 0", "x = [table]"),
+    ("[table] = 1 / 0", "x = [old]  x = 8 / x"),
+  )
+  expect in_any_order(
+    "balls = 1\nold = 0",
+    [("balls", "balls"), ("old", "sweater")],
+    [("balls", "{balls_step}  [balls] = 1"), ("sweater", "x = [balls]  [old] = 1  {sweater_step}")],
+  ) fails Refusal.refused("sweater", :stopped(_))
+}
+
+test "one isn't blamed for wanting a record that's only held because another is broken" {
+  expect in_any_order(
+    "c = 0\nx = 1",
+    [("c", "C"), ("x", "B")],
+    [("A", "[x] = 2"), ("B", `if not [c] { [x] = 1 }`), ("C", "[c] = [m]")],
+  ) fails Refusal.refused("C", :stopped(_))
+}
+
+test "of several with faults of their own, the first is named" {
+  expect refreshed(
+    "",
+    [],
+    [("A", "[a] = [c]"), ("B", "[b] = 1 / 0"), ("C", "[c] = [m]")],
+  ) fails Refusal.refused("B", :stopped(_))
+}
+
 test "a chain that needs more than the spare rounds still settles" {
   last = spare_rounds + 10
   chain = List.filled_by(last, at => ("{at}", "[n/{at}] = [n/{at + 1}] + 1"))
@@ -206,7 +237,7 @@ test "if one is broken, it gets the blame, whatever that does to its readers" {
 }
 
 test "if a ring never settles, all of it gets the blame, and none of its readers" {
-  seed = u64(each(0..100))
+  seed = u64(each(0..500))
   var plan = Plan(seed)
   ring = plan.add_ring(seed + 2000)
   calculations = calculations_of(plan)

@@ -1,0 +1,89 @@
+// Decides which calculation a failed refresh names. One that's in trouble can bring down all that
+// read it, so the blame goes to one that doesn't read another in trouble.
+import graph
+import ./feeding { Writers }
+import ./rounds { Calculation, Progress, Refusal }
+import ./store { Catalog }
+
+// The refresh as it stood when it gave up. A calculation is known by its position.
+pub data Failure {
+  calculations: read Map<Text, Calculation>,
+  writers: read Writers,
+  progress: read Progress,
+  catalog: read Catalog,
+}
+
+pub fn Failure.refusal(self) -> Refusal {
+  sources = List.filled_by(@calculations.size, at => @sources(at))
+  circles = origins(sources, at => @progress.is_in_trouble(@name(at)))
+  restless = Set.of(circles.join([])).filter(at => @progress.restless.has(@name(at)))
+  if not restless.is_empty() {
+    unsettled = origins(@sources_of_change(), at => restless.has(at)).join([])
+    return :unsettled(unsettled.sorted().map(at => @name(at)))
+  }
+
+  likeliest = circles.filter_map(circle => copy circle.min_by(at => (@doubt(at), at)))
+  name = @name(likeliest.min() else panic("a refresh only fails if one is in trouble"))
+  :refused(name, @progress.setbacks[name].problem)
+}
+
+// Returns those in trouble that read no others in trouble, even indirectly, apart from any that
+// read them in turn. Each list has the members of one such circle.
+fn origins(sources: [List<Int>], is_in_trouble: fn(Int) -> Bool) -> List<List<Int>> {
+  var circles = List<List<Int>>(), affected = Set<Int>()
+  for circle in graph.Graph.of_lists(sources).strongly_connected_components().to_lists() {
+    troubled = circle.filter(at => is_in_trouble(at))
+    reads_trouble = circle.any(at => sources[at].any(source => affected.has(source)))
+    if reads_trouble or not troubled.is_empty() { affected.extend(circle) }
+    if not reads_trouble { circles.push(troubled) }
+  }
+
+  circles
+}
+
+// Returns those that its last run depended on. Unless a record belongs to a repair that can be
+// stored, it may be waiting for any that could write it.
+fn Failure.sources(self, at: Int) -> List<Int> {
+  var holders = Set<Int>(), undecided = List<Text>()
+  for key in @progress.keys_needed(@name(at)) {
+    if @catalog.owners.get(key) is some(holder) and @calculations.position(holder) is some(other) {
+      holders.add(other)
+      if @progress.repairs.has(holder) { continue }
+    }
+
+    undecided.push(key)
+  }
+
+  holders.union(@writers.of_keys(undecided)).keys()
+}
+
+// Returns, for each calculation, those that keep changing a record that it reads.
+fn Failure.sources_of_change(self) -> List<List<Int>> {
+  var changers = Map<Text, List<Int>>()
+  for at, name in @calculations.keys() {
+    for key in @progress.restless.get(name) else continue {
+      changers.get_or_insert(key, []).push(at)
+    }
+  }
+
+  @calculations.map((name, _) => {
+    @progress.keys_needed(name).flat_map(key => copy changers.get(key) else [])
+  })
+}
+
+// How likely it is that a problem is the doing of another in the same circle.
+fn Failure.doubt(self, at: Int) -> Int {
+  name = @name(at)
+  :stopped(stop) = @progress.setbacks[name].problem else return 2
+  script = @calculations[name].script
+  if not @could_another_write(at, stop.causes(script)) { return 0 }
+
+  // Whatever led it there, nobody but the designer can supply this record.
+  if stop.missing_key(script) is some(key) and not @could_another_write(at, [key]) { 1 } else { 2 }
+}
+
+fn Failure.could_another_write(self, at: Int, keys: [Text]) -> Bool {
+  @writers.of_keys(keys).any(writer => writer != at)
+}
+
+fn Failure.name(self, at: Int) -> Text { @calculations.key_at(at) }
