@@ -689,6 +689,22 @@ test "two that feed each other for ever can only be refreshed by name" with scen
   })
 }
 
+test "a typo that's already corrected doesn't make a reader run away" with scenarios {
+  rows = each("rows", "arm")
+  with_store(() => {
+    expect output("set length 600") == ""
+    _ = keep_script(rows, "[rows] = [length] * 3 / 10")
+    _ = keep_script("chart", `for r in 1 to [rows] { [chart/{r}] = r % 4 }`)
+    for command in ["set length 600620640", "refresh {rows}", "set length 600"] {
+      _ = output(command)
+    }
+
+    expect output("refresh")
+      .contains("refreshed chart: 182 reused, 0 rerun, 0 new, 0 dropped, 180 writes, 0 removed")
+    expect output("list chart").lines().size == 180
+  })
+}
+
 const demo_sweater: [u8] = embed "../demo/sweater.script"
 const demo_measurements: [u8] = embed "../demo/measurements.txt"
 

@@ -1,5 +1,6 @@
 import ./parser
 import ./plans { Plan }
+import ./script { Expr }
 
 // Refreshes calculations that have no saved steps, in the order given, and lists the records.
 // `owners` has pairs of a key and its owner.
@@ -202,6 +203,29 @@ test "a chain that needs more than the spare rounds still settles" {
   last = spare_rounds + 10
   chain = List.filled_by(last, at => ("{at}", "[n/{at}] = [n/{at + 1}] + 1"))
   expect refreshed("n/{last} = 0", [], chain).starts_with("n/0 = {last}, ")
+}
+
+// This names an input that no formula has, so a step panics if it's worked out and not reused.
+const trap: Expr = :input(999)
+
+fn kept_on(stored: Records, source: Str) -> Calculation {
+  script = parser.parse(source)
+  Calculation { source, script, earlier: engine.run(script, stored).steps }
+}
+
+test "a row isn't worked out if its input is the same once the others are refreshed" {
+  before = records.parse("bust = 960\nwidth = 1010")
+  var chart = kept_on(before, `ease = [width] - [bust] for r in 1 to 1000 { [chart/{r}] = ease }`)
+  for edit formula in chart.script.formulas[1..] { formula.expr = trap }
+
+  var catalog = Catalog { records: before, owners: Map.of_pairs([("width", "width")]) }
+  catalog.records["bust"] = 1000
+  _ = refresh(edit catalog, Map.of_pairs([
+    ("chart", chart),
+    ("width", kept_on(before, "[width] = [bust] + 50")),
+  ]))
+
+  expect catalog.records["width"] == 1050 and catalog.records["chart/1000"] == 50
 }
 
 // They're in the order of their names, as in a store.
