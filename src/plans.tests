@@ -119,3 +119,24 @@ pub fn Plan.add_ring(edit self, seed: u64) -> List<Text> {
 
   ring.sorted()
 }
+
+// Whether a chain of others leads back to this one, going by the keys that their scripts name.
+pub fn Plan.is_in_circle(self, name: Str) -> Bool {
+  var fed = Set<Text>()
+  for _ in 0..@calculations.size {
+    for writer in @calculations {
+      if writer.name != name and not fed.has(writer.name) { continue }
+      for reader in @calculations {
+        if reader.name != writer.name and @could_feed(writer, reader) { fed.add(reader.name) }
+      }
+    }
+  }
+
+  fed.has(name)
+}
+
+fn Plan.could_feed(self, writer: Planned, reader: Planned) -> Bool {
+  @expected.any((key, _) => {
+    writer.source().contains("[{key}] =") and reader.source().contains("x = [{key.cut('/').0}/")
+  })
+}

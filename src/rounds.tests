@@ -247,6 +247,21 @@ test "if no record depends on itself, they get their answer, whoever owned what"
   expect records_after(plan, calculations_of(plan)) == plan.expected
 }
 
+test "outside a circle, no step is worked out if its inputs end up unchanged" {
+  plan = Plan(u64(each(0..2000)))
+  var calculations = calculations_of(plan)
+  for name in calculations.keys() {
+    if plan.is_in_circle(name) { continue }
+
+    // Its saved steps fit the planned records, so only a run on any others would spring a trap.
+    var trapped = kept_on(plan.expected, calculations[name].source)
+    for edit formula in trapped.script.formulas { formula.expr = trap }
+    calculations[name] = trapped
+  }
+
+  expect records_after(plan, calculations) == plan.expected
+}
+
 test "if one is broken, it gets the blame, whatever that does to its readers" {
   seed = u64(each(0..2000))
   var plan = Plan(seed)
