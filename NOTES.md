@@ -5,7 +5,7 @@ None.
 
 ## Rules that must always hold
 1. A commit writes exactly the whole numbers that a fresh run at that moment would write.
-2. A step whose inputs are unchanged is never recalculated, by a commit, a keep or a refresh.
+2. A step whose inputs are unchanged is never recalculated, by a commit, a keep or a refresh. Where calculations feed one way, whatever their names, `refresh` works out no step twice, and none whose inputs end up unchanged.
 3. Writes from a branch that is no longer taken never reach the store.
 4. The size table is stored whole or not at all, and only once, whatever crashes. A keep's or a refresh's writes, removals and steps are stored together. `refresh` with no name refreshes all the calculations or none.
 5. A correction that was acknowledged is never lost, even if it's made during a commit, a keep or a refresh. A command changes no store but the one that it read.
@@ -25,8 +25,10 @@ None.
 - A calculation is current if a refresh would only take over a record that nobody owns and that already has its number.
 - Two kept calculations may feed each other. Refreshing one by name can then leave the other stale for ever.
 - `check` judges each calculation on today's records. One that only reads a stale one is current until that one is refreshed.
-- `refresh` with no name lets each calculation see the others' new records, whatever their names. It goes round them in the order of `check`, and repairs one again if a record that it read has changed. So it can succeed where `check` says `fails`, and fail where `check` doesn't.
-- Only a calculation's last round counts. Its line compares that with its last keep or refresh, and nothing that an earlier round wrote or took over is stored. In every round, rule 2's "unchanged" means since that keep or refresh, so a step whose inputs differ from then may be worked out in more than one round.
+- `refresh` with no name lets each calculation see the others' new records, whatever their names. So it can succeed where `check` says `fails`, and fail where `check` doesn't.
+- A read is of a calculation's own record, and so doesn't count towards feeding, if no other script could write its key, or if every way to it has written that key. For that the key has to be spelled the same, with no variable in braces but the counter of a loop around both. Otherwise each pair of braces stands for any number, even if two hold the same variable.
+- A calculation isn't worked out at all if one that could feed it, and that it can't feed, has failed.
+- Calculations that could feed each other are repaired in rounds, in the order of `check`, each one again if a record that it read has changed. Only a calculation's last round counts. Its line compares that with its last keep or refresh, and nothing that an earlier round wrote or took over is stored. In every round, rule 2's "unchanged" means since that keep or refresh, so a step whose inputs differ from then may be worked out in more than one round.
 - In `refresh` with no name, a calculation may take a record that another stops writing, even if that one now needs to read it. That counts as removed for the one, and as a write for the other. If both end up writing it, the refresh fails, and the error names the one that didn't own it.
 - If calculations feed each other and never settle, `refresh` with no name fails, names them and changes nothing, since storing them would leave one stale and break rule 8. It can't tell "never" from "very late", so it gives up after a round for each kept calculation and 1,000 more. `refresh NAME` still works on each.
 - If several calculations have faults of their own, the error names any that don't settle, and otherwise the first in the order of `check`. Among those that read each other, it prefers one whose failing step owes nothing to the others, and then one that lacks a record which none of them could write.

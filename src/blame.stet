@@ -2,6 +2,7 @@
 // read it, so the blame goes to one that doesn't read another in trouble.
 import graph
 import ./feeding { Writers }
+import ./ownership { AlreadyOwned }
 import ./rounds { Calculation, Progress, Refusal }
 import ./store { Catalog }
 
@@ -10,11 +11,18 @@ pub data Failure {
   calculations: read Map<Text, Calculation>,
   writers: read Writers,
   progress: read Progress,
+  was: read Catalog,
   catalog: read Catalog,
 }
 
 pub fn Failure.refusal(self) -> Refusal {
-  sources = List.filled_by(@calculations.size, at => @sources(at))
+  var sources = List.filled_by(@calculations.size, at => @sources(at))
+  for at, name in @calculations.keys() {
+    // One that took a record from an owner that still writes it shares that owner's trouble.
+    lost = @lost_record(name) else continue
+    if @calculations.position(lost.owner) is some(taker) { sources[taker].push(at) }
+  }
+
   circles = origins(sources, at => @progress.is_in_trouble(@name(at)))
   restless = Set.of(circles.join([])).filter(at => @progress.restless.has(@name(at)))
   if not restless.is_empty() {
@@ -24,7 +32,14 @@ pub fn Failure.refusal(self) -> Refusal {
 
   likeliest = circles.filter_map(circle => copy circle.min_by(at => (@doubt(at), at)))
   name = @name(likeliest.min() else panic("a refresh only fails if one is in trouble"))
-  :refused(name, @progress.setbacks[name].problem)
+  lost = @lost_record(name) else return :refused(name, @progress.setbacks[name].problem)
+  :refused(lost.owner, :owned(AlreadyOwned { key: lost.key, owner: name }))
+}
+
+// Returns the conflict, if it was refused a record of its own because another got there first.
+fn Failure.lost_record(self, name: Str) -> AlreadyOwned? {
+  :owned(conflict) = (try @progress.setbacks.get(name)).problem else return none
+  if @was.owners.get(conflict.key) == name { conflict } else { none }
 }
 
 // Returns those in trouble that read no others in trouble, even indirectly, apart from any that

@@ -831,7 +831,7 @@ test "a change beside a keep never gets at a record that the keep has taken" wit
   })
 }
 
-// The band reads the cuff, so it takes a second round.
+// The band reads the cuff, so it has to be repaired after it.
 fn with_three_stale(scene: fn()) {
   with_body_and_cuff(() => {
     _ = keep_script("band", "[band] = [cuff/cast_on] + [bust]")

@@ -37,6 +37,12 @@ pub fn Plan.new(seed: u64) -> Plan {
     for _ in 0..1 + rng.below(2) {
       table = "t{tables.size}"
       value = plan.add_read(edit rng, writer, tables[rng.below(tables.size)]) + rng.below(3)
+      if rng.below(4) == 0 {
+        // An old number makes it write a record that comes later.
+        later = "t{tables.size + 1 + rng.below(3)}/1"
+        plan.calculations[writer].lines.push("if x \{ [{later}] = 0 }")
+      }
+
       plan.add_write(edit rng, writer, "{table}/1", value)
       tables.push(table)
     }
@@ -51,7 +57,7 @@ pub fn Plan.new(seed: u64) -> Plan {
   plan
 }
 
-// Reads the table's one row into `x`, and returns the number that it should get.
+// Reads the table's one row, and returns the number that it should get. `x` is how far off it was.
 fn Plan.add_read(edit self, edit rng: random.Rng, reader: Int, table: Str) -> Int {
   key = "{table}/1"
   value = @expected[key]

@@ -1,8 +1,8 @@
 // Refreshes several kept calculations together, in memory.
 //
-// One may read what another writes, and that only shows as they run. So this goes round them, and
-// repairs one again whenever a record that it looked up has changed. Each repair is compared with
-// the saved steps, and takes the place of the one before it.
+// Each is repaired once, after all that could feed it. Only those that could feed each other need
+// more: this goes round them, and repairs one again whenever a record that it looked up has
+// changed. Each repair is compared with the saved steps, and takes the place of the one before it.
 import ./blame
 import ./engine { Outcome, Steps, Stopped }
 import ./feeding { Writers }
@@ -26,18 +26,28 @@ pub data Lookups { found: Records, missing: Set<Text> }
 // A repair that may be stored, for as long as the records agree with its lookups.
 pub data Repair { outcome: Outcome, lookups: Lookups }
 
-// A run that can't be stored, and the keys of the records that brought it to that.
-pub data Setback { problem: Problem, keys: List<Text> }
+// A run that can't be stored.
+pub data Setback {
+  problem: Problem,
+  keys: List<Text>,  // The records that brought it to that.
+  yields: Bool,      // It stopped or fed on itself, so it doesn't show what it needs to write.
+}
 
 type Attempt = repaired(Repair) | refused(Setback)
+
+fn Attempt.yields(self) -> Bool { self is :refused(setback) and setback.yields }
 
 // What has come of each calculation's last turn.
 pub data Progress {
   repairs: Map<Text, Repair> = Map(),
   setbacks: Map<Text, Setback> = Map(),
 
-  // These have no run to go by. Their rows are there to be read, but keep no other writer out.
-  yielding: Set<Text> = Set(),
+  // These are waiting for their group, or have no run to go by. Their rows are there to be read,
+  // but keep no other writer out.
+  yielding: Set<Text>,
+
+  // These have had their last turn, so they can't make up for a record that's taken from them.
+  finished: Set<Text> = Set(),
 
   // Those that still changed records as the rounds ran out, with the keys of those records.
   restless: Map<Text, Set<Text>> = Map(),
@@ -45,6 +55,10 @@ pub data Progress {
 
 pub fn Progress.is_in_trouble(self, name: Str) -> Bool {
   @setbacks.has(name) or @restless.has(name)
+}
+
+fn Progress.has_succeeded(self, name: Str) -> Bool {
+  @repairs.has(name) and not @restless.has(name)
 }
 
 pub fn Progress.keys_needed(self, name: Str) -> List<Text> {
@@ -92,8 +106,8 @@ pub spec fn only_changes_theirs<V: Any>(was: Catalog, now: Catalog, names: Map<T
   }
 }
 
-// Calculations that feed one way need at most a round each. Those that feed each other might go on
-// for ever, and the tester is waiting for the lock.
+// Calculations that feed each other might go on for ever, and the tester is waiting for the lock.
+// They get a round for each kept calculation, and this many more.
 const spare_rounds = 1000
 
 // Leaves every calculation current, and returns the last repair of each. If it fails, the catalog
@@ -126,15 +140,29 @@ pub fn refresh(edit catalog: Catalog, calculations: Map<Text, Calculation>) -> M
   }
 
   was = copy catalog
-  var writers = Writers(), progress = Progress {}
-  for at, name in calculations.keys() { writers.add(at, calculations[name].script) }
+  names = calculations.keys()
+  var writers = Writers(), progress = Progress { yielding: Set.of(names) }
+  for at, name in names { writers.add(at, calculations[name].script) }
+  sources = calculations.map((_, calculation) => writers.sources_of(calculation.script))
+
+  // One pass is enough, unless a calculation owned a record that its script can't write.
   while not calculations.all((name, _) => progress.is_settled(catalog, name)) {
     invariant only_changes_theirs(was, catalog, calculations)
     invariant are_in_place(progress.repairs, catalog, calculations)
 
-    progress.settle(edit catalog, was, calculations, calculations.keys())
+    for group in feeding.groups(sources) {
+      invariant only_changes_theirs(was, catalog, calculations)
+      invariant are_in_place(progress.repairs, catalog, calculations)
+
+      // If one that could feed them has failed, they would only be worked out on its old numbers.
+      feeders = Set.of(group.flat_map(at => copy sources[at])).difference(Set.of(group))
+      if feeders.all(at => progress.has_succeeded(names[at])) {
+        progress.settle(edit catalog, was, calculations, group.map(at => copy names[at]))
+      }
+    }
+
     if calculations.any((name, _) => progress.is_in_trouble(name)) {
-      fail blame.Failure { calculations, writers, progress, catalog }.refusal()
+      fail blame.Failure { calculations, writers, progress, was, catalog }.refusal()
     }
   }
 
@@ -149,9 +177,30 @@ pub fn refresh(edit catalog: Catalog, calculations: Map<Text, Calculation>) -> M
   repairs
 }
 
+// Gives the calculations of one group all their turns.
+fn Progress.settle(
+  edit self,
+  edit catalog: Catalog,
+  was: Catalog,
+  calculations: Map<Text, Calculation>,
+  names: [Text],
+) {
+  // One that feeds one way is repaired just once, even if it's refused.
+  claim if names.size == 1 { engine.repair.calls.size <= 1 }
+
+  for name in names { @yielding.swap_remove(name) }
+  if names is [only] {
+    _ = @take_turn(edit catalog, was, only, calculations[only])
+  } else {
+    @go_round(edit catalog, was, calculations, names)
+  }
+
+  @finished.extend(names)
+}
+
 // Goes round these calculations until their records stop changing, or the rounds run out. A problem
 // only counts after that, since a change may mend it.
-fn Progress.settle(
+fn Progress.go_round(
   edit self,
   edit catalog: Catalog,
   was: Catalog,
@@ -185,10 +234,11 @@ fn Progress.is_settled(self, catalog: Catalog, name: Str) -> Bool {
   repair.lookups.agree_with(catalog.records)
 }
 
-// A record's old owner can always take it back, if it turns out to write it after all.
+// A record's old owner can take it back from another of its group, if it turns out to write it
+// after all.
 fn Progress.may_write(self, catalog: Catalog, was: Catalog, name: Str, key: Str) -> Bool {
   holder = catalog.owners.get(key) else return true
-  @yielding.has(holder) or was.owners.get(key) == name
+  @yielding.has(holder) or (was.owners.get(key) == name and not @finished.has(holder))
 }
 
 // Repairs one calculation on the records as they are so far. Returns the keys of those of its own
@@ -214,11 +264,7 @@ fn Progress.take_turn(
   (attempt, rows) = @attempt(catalog, was, name, calculation, held)
   @displace_holders(catalog, name, rows)
   ownership.deposit(edit catalog, name, rows)
-  if attempt is :refused(Setback { problem: :stopped(_) | :feedback(_), .. }) {
-    @yielding.add(name)
-  } else {
-    @yielding.swap_remove(name)
-  }
+  if attempt.yields() { @yielding.add(name) } else { @yielding.swap_remove(name) }
 
   match take attempt {
     :repaired(repair) => @repairs[name] = repair
@@ -243,7 +289,10 @@ fn Progress.attempt(
   outcome = engine.repair(script, others.records, calculation.earlier) catch stop {
     // Its rows stay for those that read them, but it stands in nobody's way with any new ones.
     rows = held.filter((key, _) => was.owners.get(key) == name)
-    return (:refused(Setback { keys: stop.lookups(script), problem: :stopped(stop) }), rows)
+    return (
+      :refused(Setback { keys: stop.lookups(script), problem: :stopped(stop), yields: true }),
+      rows,
+    )
   }
 
   // Even if one of its records is taken, the owner sees the rest, and may let go because of them.
@@ -251,9 +300,7 @@ fn Progress.attempt(
   attempt = judge(script, others, rows, outcome)
 
   // One that yields takes nothing, or two could take a record from each other for ever.
-  if attempt is :refused(Setback { problem: :feedback(_), .. }) {
-    rows.retain((key, _) => not others.owners.has(key))
-  }
+  if attempt.yields() { rows.retain((key, _) => not others.owners.has(key)) }
 
   (attempt, rows)
 }
@@ -269,7 +316,7 @@ fn Progress.displace_holders(edit self, catalog: Catalog, name: Str, rows: Recor
 
 // It depends on the record's holder too, which might let go if it were out of trouble.
 fn Setback.for_conflict(take conflict: AlreadyOwned, lookups: Lookups) -> Setback {
-  Setback { keys: lookups.keys() + [conflict.key], problem: :owned(conflict) }
+  Setback { keys: lookups.keys() + [conflict.key], problem: :owned(conflict), yields: false }
 }
 
 fn differing_keys(before: Records, after: Records) -> List<Text> {
@@ -318,17 +365,24 @@ fn judge(script: Script, others: Catalog, free: Records, take outcome: Outcome) 
   }
 
   lookups = Lookups.of(script, others.records, outcome.steps)
+  feedback = feedback_in(script, outcome)
   for key, _ in outcome.writes {
     if free.has(key) { continue }
-    return :refused(Setback.for_conflict(AlreadyOwned { key, owner: others.owners[key] }, lookups))
+    conflict = Setback.for_conflict(AlreadyOwned { key, owner: others.owners[key] }, lookups)
+    return :refused(Setback { ..conflict, yields: feedback is not none })
   }
 
-  ownership.refuse_feedback(script, outcome) catch early {
-    return :refused(Setback { problem: :feedback(early), keys: lookups.keys() })
+  if feedback is some(early) {
+    return :refused(Setback { problem: :feedback(early), keys: lookups.keys(), yields: true })
   }
 
   proof lookups_are_enough(script, others.records, outcome, lookups)
   :repaired(Repair { outcome, lookups })
+}
+
+fn feedback_in(script: Script, outcome: Outcome) -> Feedback? {
+  ownership.refuse_feedback(script, outcome) catch early { return early }
+  none
 }
 
 // An input with no feeder came from the store.

@@ -191,6 +191,36 @@ test "one isn't blamed for wanting a record that's only held because another is 
   ) fails Refusal.refused("C", :stopped(_))
 }
 
+test "one that takes a record that its owner still writes is blamed, and not its reader" {
+  expect in_any_order(
+    "x = 1\ny = 1",
+    [("x", "owner"), ("y", "taker")],
+    [("owner", "[x] = 1"), ("reader", "[r] = 1 / [y]"), ("taker", "[x] = 2  [y] = 0")],
+  ) fails Refusal.refused("taker", :owned(AlreadyOwned { key: "x", owner: "owner" }))
+}
+
+test "an old owner in a circle may write a record on old numbers, and its taker still gets it" {
+  expect in_any_order(
+    "b = 0\nc = 0\nx = 1",
+    [("b", "B"), ("c", "C"), ("x", "B")],
+    [("A", "[x] = 2"), ("B", `[b] = 1  if not [c] { [x] = 1 }`), ("C", "[c] = [b]")],
+  ) == "b = 1, c = 1, x = 2"
+}
+
+test "a reader of one that fails isn't worked out on that one's old numbers" {
+  before = records.parse("length = 600\nrows = 180")
+  var chart = kept_on(before, "[chart] = [rows] + exists [wide]")
+  chart.script.formulas[0].expr = trap
+  var catalog = Catalog {
+    records: records.parse("rows = 180\nwide = 1"),
+    owners: Map.of_pairs([("rows", "rows")]),
+  }
+
+  calculations: Map<Text, Calculation> =
+    Map.of_pairs([("chart", chart), ("rows", kept_on(before, "[rows] = [length]"))])
+  expect refresh(edit catalog, calculations) fails Refusal.refused("rows", :stopped(_))
+}
+
 test "of several with faults of their own, the first is named" {
   expect refreshed(
     "",

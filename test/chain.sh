@@ -19,5 +19,5 @@ done
 timeout 60 "$PROGRAM" db refresh > /dev/null
 "$PROGRAM" db set ease 2
 timeout 60 "$PROGRAM" db refresh > report
-[ "$(grep -c ': 2 reused, 10000 rerun, 0 new, 0 dropped, 10000 writes' report)" -eq 100 ]
+[ "$(grep -c ': 2 reused, 10000 rerun, 0 new, 0 dropped, 10,000 writes' report)" -eq 100 ]
 [ "$("$PROGRAM" db get 100/10000)" -eq 10200 ]
