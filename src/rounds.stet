@@ -147,12 +147,10 @@ pub fn refresh(edit catalog: Catalog, calculations: Map<Text, Calculation>) -> M
 
   // One pass is enough, unless a calculation owned a record that its script can't write.
   while not calculations.all((name, _) => progress.is_settled(catalog, name)) {
-    invariant only_changes_theirs(was, catalog, calculations)
-    invariant are_in_place(progress.repairs, catalog, calculations)
+    invariant progress.is_sound(was, catalog, calculations)
 
     for group in feeding.groups(sources) {
-      invariant only_changes_theirs(was, catalog, calculations)
-      invariant are_in_place(progress.repairs, catalog, calculations)
+      invariant progress.is_sound(was, catalog, calculations)
 
       // If one that could feed them has failed, they would only be worked out on its old numbers.
       feeders = Set.of(group.flat_map(at => copy sources[at])).difference(Set.of(group))
@@ -185,12 +183,17 @@ fn Progress.settle(
   calculations: Map<Text, Calculation>,
   names: [Text],
 ) {
+  proved require every _, calculation in calculations { calculation.script.is_numbered() }
+  proved require @is_sound(was, catalog, calculations)
+  claim @is_sound(was, catalog, calculations)
+  claim differs_only_in_records(old catalog, catalog)
+
   // One that feeds one way is repaired just once, even if it's refused.
   claim if names.size == 1 { engine.repair.calls.size <= 1 }
 
   for name in names { @yielding.swap_remove(name) }
   if names is [only] {
-    _ = @take_turn(edit catalog, was, only, calculations[only])
+    _ = @take_turn(edit catalog, was, calculations, only)
   } else {
     @go_round(edit catalog, was, calculations, names)
   }
@@ -207,6 +210,11 @@ fn Progress.go_round(
   calculations: Map<Text, Calculation>,
   names: [Text],
 ) {
+  proved require every _, calculation in calculations { calculation.script.is_numbered() }
+  proved require @is_sound(was, catalog, calculations)
+  claim @is_sound(was, catalog, calculations)
+  claim differs_only_in_records(old catalog, catalog)
+
   // A change can take a round for each of them to go all the way around.
   last_rounds = min(names.size, spare_rounds)
   var restless = Map<Text, Set<Text>>()
@@ -215,7 +223,7 @@ fn Progress.go_round(
     for name in names {
       if @is_settled(catalog, name) { continue }
       was_yielding = @yielding.has(name)
-      keys = @take_turn(edit catalog, was, name, calculations[name])
+      keys = @take_turn(edit catalog, was, calculations, name)
 
       // Beginning to yield is a change too, since it may let another writer in.
       if keys.is_empty() and (was_yielding or not @yielding.has(name)) { continue }
@@ -247,21 +255,18 @@ fn Progress.take_turn(
   edit self,
   edit catalog: Catalog,
   was: Catalog,
+  calculations: Map<Text, Calculation>,
   name: Str,
-  calculation: Calculation,
 ) -> List<Text> {
-  proved require calculation.script.is_numbered()
-
-  claim identical(catalog, Catalog {
-    ..old catalog,
-    records: catalog.records,
-    owners: catalog.owners,
-  })
+  proved require every _, calculation in calculations { calculation.script.is_numbered() }
+  proved require @is_sound(was, catalog, calculations)
+  claim @is_sound(was, catalog, calculations)
+  claim differs_only_in_records(old catalog, catalog)
 
   @repairs.swap_remove(name)
   @setbacks.swap_remove(name)
   held = release(edit catalog, was, name)
-  (attempt, rows) = @attempt(catalog, was, name, calculation, held)
+  (attempt, rows) = @attempt(catalog, was, name, calculations[name], held)
   @displace_holders(catalog, name, rows)
   ownership.deposit(edit catalog, name, rows)
   if attempt.yields() { @yielding.add(name) } else { @yielding.swap_remove(name) }
@@ -285,6 +290,13 @@ fn Progress.attempt(
 ) -> (Attempt, Records) {
   proved require calculation.script.is_numbered()
 
+  claim if result.0 is :repaired(repair) {
+    is_true_repair(calculation, repair)
+      and every key: Text { result.1.get(key) == repair.outcome.writes.get(key) }
+  }
+
+  claim every key, _ in result.1 { held.has(key) or @may_write(others, was, name, key) }
+
   script = calculation.script
   outcome = engine.repair(script, others.records, calculation.earlier) catch stop {
     // Its rows stay for those that read them, but it stands in nobody's way with any new ones.
@@ -307,6 +319,12 @@ fn Progress.attempt(
 
 // A repair that has lost one of its records to this calculation can't be stored.
 fn Progress.displace_holders(edit self, catalog: Catalog, name: Str, rows: Records) {
+  claim identical(@yielding, old @yielding)
+  claim every other, repair in @repairs {
+    identical((old @repairs).get(other), some(repair))
+      and every key, _ in rows { catalog.owners.get(key) != other }
+  }
+
   for key, _ in rows {
     holder = catalog.owners.get(key) else continue
     repair = @repairs.swap_remove(holder) else continue
@@ -409,6 +427,21 @@ fn Lookups.agree_with(self, stored: Records) -> Bool {
 }
 
 // The rest is only for the proofs.
+
+spec fn Progress.is_sound(
+  self,
+  was: Catalog,
+  now: Catalog,
+  calculations: Map<Text, Calculation>,
+) -> Bool {
+  only_changes_theirs(was, now, calculations)
+    and are_in_place(@repairs, now, calculations)
+    and every name in @yielding { calculations.has(name) }
+}
+
+spec fn differs_only_in_records(was: Catalog, now: Catalog) -> Bool {
+  identical(now, Catalog { ..was, records: now.records, owners: now.owners })
+}
 
 // If the calculation had this record, it's back as the tester left it, or gone if it wasn't hers.
 spec fn is_released(was: Catalog, had: Catalog, now: Catalog, name: Str, key: Text) -> Bool {
