@@ -1,4 +1,6 @@
 # Reviews
+Each is as it was written. All six of their bugs have since been fixed, and an error no longer blames
+a reader. The other questions for the owner are still open.
 
 ## Review of 2944027
 All of this was seen in the built program. Each command follows `restitch shop`, and each case
