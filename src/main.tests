@@ -172,6 +172,48 @@ test "steps shows the run as it was when the transaction began" with scenarios {
   })
 }
 
+const hat = `
+  yarn = [yarn]
+  stitches = round_up([gauge/{yarn}] * 5, 8)
+  if stitches > 104 {
+    [hat/dart] = 4
+  } else {
+    [hat/plain] = stitches
+  }
+  [hat/rows] = 30
+  `
+
+test "a change of yarn moves a lookup and a branch in the commit, but not in steps" with scenarios {
+  scenarios.run(main, autostart: false, () => {
+    expect output("init") == ""
+    scenarios.write_file("hat.script", hat)
+    scenarios.write_file("yarns.txt", "yarn = 1\ngauge/1 = 22\ngauge/2 = 20\n")
+    expect output("load yarns.txt") == ""
+    expect output("begin hat hat.script") == "began hat: 5 steps\n"
+    expect output("set yarn 2") == ""
+    expect output("steps hat").lines() == [
+      "#1 line 1: yarn = [yarn] => 1; [yarn] is 1 from the store",
+      `#2 line 2: stitches = round_up([gauge/{yarn}] * 5, 8) => 112; yarn is 1 from #1; [gauge/1] is 22 from the store`,
+      "#3 line 3: if stitches > 104 => 1; stitches is 112 from #2",
+      "#4 line 4: [hat/dart] = 4 => 4; under #3",
+      "#5 line 8: [hat/rows] = 30 => 30",
+    ]
+    expect output("commit hat").lines() == [
+      "rerun   line 1: yarn = [yarn] => 2 (was 1); [yarn] is 2 (was 1)",
+      `rerun   line 2: stitches = round_up([gauge/{yarn}] * 5, 8) => 104 (was 112); yarn is 2 (was 1); [gauge/2] is 20 ([gauge/1] was 22)`,
+      "rerun   line 3: if stitches > 104 => 0 (was 1); stitches is 104 (was 112)",
+      "new     line 6: [hat/plain] = stitches => 104",
+      "reused  line 8: [hat/rows] = 30 => 30",
+      "dropped line 4: [hat/dart] = 4 (was 4)",
+      "write   hat/plain = 104",
+      "write   hat/rows = 30",
+      "committed hat: 1 reused, 3 rerun, 1 new, 1 dropped, 2 writes",
+    ]
+    expect run_command("db commit hat") == refusal("no transaction called hat is open")
+    expect output("list hat") == "hat/plain = 104\nhat/rows = 30\n"
+  })
+}
+
 test "a record that's changed and changed back reruns nothing" with scenarios {
   with_open_sweater(() => {
     expect output("load corrections") == "" and output("load measurements") == ""
