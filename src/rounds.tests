@@ -2,14 +2,21 @@ import ./parser
 import ./plans { Plan }
 import ./script { Expr }
 
+// This names an input that no formula has, so a step panics if it's worked out and not reused.
+const trap: Expr = :input(999)
+
+// Its saved steps are those of a run on `kept_on`. Without that, it has none.
+fn calculation_of(source: Str, kept_on: Records? = none) -> Calculation {
+  script = parser.parse(source)
+  earlier = if kept_on is some(stored) { engine.run(script, stored).steps } else { Steps() }
+  Calculation { source, script, earlier }
+}
+
 // Refreshes calculations that have no saved steps, in the order given, and lists the records.
 // `owners` has pairs of a key and its owner.
 fn refreshed(stored: Str, owners: [(Text, Text)], sources: [(Text, Text)]) -> Text {
   var catalog = Catalog { records: records.parse(stored), owners: Map.of_pairs(copy owners) }
-  calculations = Map.of(sources, ((name, source)) => {
-    (name, Calculation { source, script: parser.parse(source), earlier: Steps() })
-  })
-
+  calculations = Map.of(sources, ((name, source)) => (name, calculation_of(source)))
   repairs = refresh(edit catalog, calculations)
   var written = Map<Text, Text>()
   for name, repair in repairs {
@@ -137,7 +144,7 @@ test "two that feed on one record don't take it from each other for ever" {
   ) fails Refusal.refused(_, :feedback(_))
 }
 
-test "a second round doesn't let a calculation feed on itself" {
+test "one that feeds on itself is refused, even if it would change no number" {
   expect in_any_order("x = 1", [], [("A", "[x] = [x]"), ("B", "[b] = 1")]) fails Refusal.refused(
     "A",
     :feedback(Feedback { key: "x", .. }),
@@ -150,6 +157,20 @@ test "two that feed each other are repaired until they settle" {
     [("a", "A"), ("b", "B")],
     [("A", "[a] = min([b] + 1, 900)"), ("B", "[b] = [a]")],
   ) == "a = 900, b = 900"
+}
+
+test "two that feed each other get a round for each kept calculation, and 1,000 more" {
+  (bystanders, highest) = each((0, 1002), (3, 1005))
+  owners: List<(Text, Text)> = [("a", "A"), ("b", "B")]
+  var sources: List<(Text, Text)> = [("A", "[a] = min([b] + 1, [top])"), ("B", "[b] = [a]")]
+  for at in 0..bystanders { sources.push(("C{at}", "")) }
+
+  // Each round adds 1, and it takes one more to see that they've settled.
+  expect refreshed("a = 1\nb = 1\ntop = {highest}", owners, sources)
+    == "a = {highest}, b = {highest}, top = {highest}"
+  expect refreshed("a = 1\nb = 1\ntop = {highest + 1}", owners, sources) fails Refusal.unsettled([
+    "A", "B",
+  ])
 }
 
 test "two that never settle are refused" {
@@ -209,7 +230,7 @@ test "an old owner in a circle may write a record on old numbers, and its taker 
 
 test "a reader of one that fails isn't worked out on that one's old numbers" {
   before = records.parse("length = 600\nrows = 180")
-  var chart = kept_on(before, "[chart] = [rows] + exists [wide]")
+  var chart = calculation_of("[chart] = [rows] + exists [wide]", kept_on: before)
   chart.script.formulas[0].expr = trap
   var catalog = Catalog {
     records: records.parse("rows = 180\nwide = 1"),
@@ -217,7 +238,7 @@ test "a reader of one that fails isn't worked out on that one's old numbers" {
   }
 
   calculations: Map<Text, Calculation> =
-    Map.of_pairs([("chart", chart), ("rows", kept_on(before, "[rows] = [length]"))])
+    Map.of_pairs([("chart", chart), ("rows", calculation_of("[rows] = [length]", kept_on: before))])
   expect refresh(edit catalog, calculations) fails Refusal.refused("rows", :stopped(_))
 }
 
@@ -229,30 +250,25 @@ test "of several with faults of their own, the first is named" {
   ) fails Refusal.refused("B", :stopped(_))
 }
 
-test "a chain that needs more than the spare rounds still settles" {
+test "the limit on rounds is no limit on the length of a chain" {
   last = spare_rounds + 10
   chain = List.filled_by(last, at => ("{at}", "[n/{at}] = [n/{at + 1}] + 1"))
   expect refreshed("n/{last} = 0", [], chain).starts_with("n/0 = {last}, ")
 }
 
-// This names an input that no formula has, so a step panics if it's worked out and not reused.
-const trap: Expr = :input(999)
-
-fn kept_on(stored: Records, source: Str) -> Calculation {
-  script = parser.parse(source)
-  Calculation { source, script, earlier: engine.run(script, stored).steps }
-}
-
 test "a row isn't worked out if its input is the same once the others are refreshed" {
   before = records.parse("bust = 960\nwidth = 1010")
-  var chart = kept_on(before, `ease = [width] - [bust] for r in 1 to 1000 { [chart/{r}] = ease }`)
+  var chart = calculation_of(
+    `ease = [width] - [bust] for r in 1 to 1000 { [chart/{r}] = ease }`,
+    kept_on: before,
+  )
   for edit formula in chart.script.formulas[1..] { formula.expr = trap }
 
   var catalog = Catalog { records: before, owners: Map.of_pairs([("width", "width")]) }
   catalog.records["bust"] = 1000
   _ = refresh(edit catalog, Map.of_pairs([
     ("chart", chart),
-    ("width", kept_on(before, "[width] = [bust] + 50")),
+    ("width", calculation_of("[width] = [bust] + 50", kept_on: before)),
   ]))
 
   expect catalog.records["width"] == 1050 and catalog.records["chart/1000"] == 50
@@ -261,8 +277,7 @@ test "a row isn't worked out if its input is the same once the others are refres
 // They're in the order of their names, as in a store.
 fn calculations_of(plan: Plan) -> Map<Text, Calculation> {
   Map.of(plan.calculations.sorted_by(planned => planned.name[..]), planned => {
-    source = planned.source()
-    (planned.name, Calculation { source, script: parser.parse(source), earlier: Steps() })
+    (planned.name, calculation_of(planned.source()))
   })
 }
 
@@ -284,7 +299,7 @@ test "outside a circle, no step is worked out if its inputs end up unchanged" {
     if plan.is_in_circle(name) { continue }
 
     // Its saved steps fit the planned records, so only a run on any others would spring a trap.
-    var trapped = kept_on(plan.expected, calculations[name].source)
+    var trapped = calculation_of(calculations[name].source, kept_on: plan.expected)
     for edit formula in trapped.script.formulas { formula.expr = trap }
     calculations[name] = trapped
   }
