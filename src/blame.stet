@@ -3,7 +3,7 @@
 import graph
 import ./feeding { Writers }
 import ./ownership { AlreadyOwned }
-import ./rounds { Calculation, Progress, Refusal }
+import ./rounds { Calculation, Progress, Refusal, Setback, State }
 import ./store { Catalog }
 
 // The refresh as it stood when it gave up. A calculation is known by its position.
@@ -23,22 +23,24 @@ pub fn Failure.refusal(self) -> Refusal {
     if @calculations.position(lost.owner) is some(taker) { sources[taker].push(at) }
   }
 
-  circles = origins(sources, at => @progress.is_in_trouble(@name(at)))
-  restless = Set.of(circles.join([])).filter(at => @progress.restless.has(@name(at)))
+  circles = origins(sources, at => @state(at).is_in_trouble())
+  restless = Set.of(circles.join([])).filter(at => @state(at).is_restless())
   if not restless.is_empty() {
     unsettled = origins(@sources_of_change(), at => restless.has(at)).join([])
     return :unsettled(unsettled.sorted().map(at => @name(at)))
   }
 
   likeliest = circles.filter_map(circle => copy circle.min_by(at => (@doubt(at), at)))
-  name = @name(likeliest.min() else panic("a refresh only fails if one is in trouble"))
-  lost = @lost_record(name) else return :refused(name, @progress.setbacks[name].problem)
+  first = likeliest.min() else panic("a refresh only fails if one is in trouble")
+  name = @name(first)
+  lost = @lost_record(name) else return :refused(name, @setback(first).problem)
   :refused(lost.owner, :owned(AlreadyOwned { key: lost.key, owner: name }))
 }
 
 // Returns the conflict, if it was refused a record of its own because another got there first.
 fn Failure.lost_record(self, name: Str) -> AlreadyOwned? {
-  :owned(conflict) = (try @progress.setbacks.get(name)).problem else return none
+  :refused(setback) = @progress.states[name].turn else return none
+  :owned(conflict) = setback.problem else return none
   if @was.owners.get(conflict.key) == name { conflict } else { none }
 }
 
@@ -60,10 +62,10 @@ fn origins(sources: [List<Int>], is_in_trouble: fn(Int) -> Bool) -> List<List<In
 // stored, it may be waiting for any that could write it.
 fn Failure.sources(self, at: Int) -> List<Int> {
   var holders = Set<Int>(), undecided = List<Text>()
-  for key in @progress.keys_needed(@name(at)) {
+  for key in @state(at).keys_needed() {
     if @catalog.owners.get(key) is some(holder) and @calculations.position(holder) is some(other) {
       holders.add(other)
-      if @progress.repairs.has(holder) { continue }
+      if @state(other).turn is :repaired(_) { continue }
     }
 
     undecided.push(key)
@@ -75,22 +77,19 @@ fn Failure.sources(self, at: Int) -> List<Int> {
 // Returns, for each calculation, those that keep changing a record that it reads.
 fn Failure.sources_of_change(self) -> List<List<Int>> {
   var changers = Map<Text, List<Int>>()
-  for at, name in @calculations.keys() {
-    for key in @progress.restless.get(name) else continue {
-      changers.get_or_insert(key, []).push(at)
-    }
+  for at in 0..@calculations.size {
+    for key in @state(at).restless_keys else continue { changers.get_or_insert(key, []).push(at) }
   }
 
-  @calculations.map((name, _) => {
-    @progress.keys_needed(name).flat_map(key => copy changers.get(key) else [])
+  @progress.states.map((_, state) => {
+    state.keys_needed().flat_map(key => copy changers.get(key) else [])
   })
 }
 
 // How likely it is that a problem is the doing of another in the same circle.
 fn Failure.doubt(self, at: Int) -> Int {
-  name = @name(at)
-  :stopped(stop) = @progress.setbacks[name].problem else return 2
-  script = @calculations[name].script
+  :stopped(stop) = @setback(at).problem else return 2
+  script = @calculations.value_at(at).script
   if not @could_another_write(at, stop.causes(script)) { return 0 }
 
   // Whatever led it there, nobody but the designer can supply this record.
@@ -102,3 +101,10 @@ fn Failure.could_another_write(self, at: Int, keys: [Text]) -> Bool {
 }
 
 fn Failure.name(self, at: Int) -> Text { @calculations.key_at(at) }
+
+fn Failure.state(self, at: Int) -> read State { @progress.states.value_at(at) }
+
+fn Failure.setback(self, at: Int) -> read Setback {
+  :refused(setback) = @state(at).turn else panic("one that's in trouble but settled was refused")
+  setback
+}

@@ -719,6 +719,19 @@ test "if one is damaged or its file is gone, none is refreshed" (position: u16, 
   })
 }
 
+test "a reader is current even if a copied file makes a later calculation drop its record"
+    with scenarios {
+  with_store(() => {
+    _ = keep_script("yoke", "[neck] = 1")
+    _ = keep_script("collar", "[collar] = exists [neck]")
+    _ = keep_script("empty", "")
+    empty = scenarios.read_file_bytes("db/transactions/6") else panic("it's kept")
+    scenarios.write_file("db/transactions/2", empty)
+    _ = output("refresh")
+    expect output("list") == "bust = 100\ncollar = 0\nrepeat = 8\n"
+  })
+}
+
 test "two that feed each other for ever can only be refreshed by name" with scenarios {
   with_body_and_cuff(() => {
     _ = keep_script("front", "[repeat] = [bust] + 1")

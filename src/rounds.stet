@@ -30,40 +30,69 @@ pub data Repair { outcome: Outcome, lookups: Lookups }
 pub data Setback {
   problem: Problem,
   keys: List<Text>,  // The records that brought it to that.
-  yields: Bool,      // It stopped or fed on itself, so it doesn't show what it needs to write.
+  can_run: Bool,     // It neither stopped nor fed on itself, so its writes are known.
 }
 
-type Attempt = repaired(Repair) | refused(Setback)
+// What has come of a calculation's latest turn.
+pub type Turn =
+  | waiting  // Its group hasn't begun.
+  | due      // Its group has, and it's about to run.
+  | repaired(Repair)
+  | refused(Setback)
 
-fn Attempt.yields(self) -> Bool { self is :refused(setback) and setback.yields }
+// All that the refresh has found out about one calculation.
+pub data State {
+  turn: Turn = :waiting,
 
-// What has come of each calculation's last turn.
-pub data Progress {
-  repairs: Map<Text, Repair> = Map(),
-  setbacks: Map<Text, Setback> = Map(),
+  // Its group has ended, so it can't make up for a record that's taken from it.
+  is_finished: Bool = false,
 
-  // These are waiting for their group, or have no run to go by. Their rows are there to be read,
-  // but keep no other writer out.
-  yielding: Set<Text>,
-
-  // These have had their last turn, so they can't make up for a record that's taken from them.
-  finished: Set<Text> = Set(),
-
-  // Those that still changed records as the rounds ran out, with the keys of those records.
-  restless: Map<Text, Set<Text>> = Map(),
+  // If it was still changing as the rounds ran out, these are the records that it changed.
+  restless_keys: Set<Text>? = none,
 }
 
-pub fn Progress.is_in_trouble(self, name: Str) -> Bool {
-  @setbacks.has(name) or @restless.has(name)
+// Nobody knows yet what it will write. Its rows are there to be read, but keep no other writer out.
+fn State.gives_way(self) -> Bool {
+  match @turn {
+    :waiting => true
+    :due | :repaired(_) => false
+    :refused(setback) => not setback.can_run
+  }
 }
 
-fn Progress.has_succeeded(self, name: Str) -> Bool {
-  @repairs.has(name) and not @restless.has(name)
+pub fn State.is_restless(self) -> Bool { @restless_keys is not none }
+
+pub fn State.is_in_trouble(self) -> Bool { @turn is :refused(_) or @is_restless() }
+
+fn State.has_succeeded(self) -> Bool { @turn is :repaired(_) and not @is_restless() }
+
+fn State.is_settled(self, stored: Records) -> Bool {
+  @turn is :repaired(repair) and repair.lookups.agree_with(stored)
 }
 
-pub fn Progress.keys_needed(self, name: Str) -> List<Text> {
-  if @repairs.get(name) is some(repair) { return repair.lookups.keys() }
-  @setbacks.get(name).map(setback => copy setback.keys) else []
+pub fn State.keys_needed(self) -> List<Text> {
+  match @turn {
+    :waiting | :due => []
+    :repaired(repair) => repair.lookups.keys()
+    :refused(setback) => setback.keys
+  }
+}
+
+// Each calculation's state, by its name and in their order.
+pub data Progress { states: Map<Text, State> }
+
+fn Progress.into_repairs(take self) -> Map<Text, Repair> {
+  claim every name, state in old @states {
+    if state.turn is :repaired(repair) { identical(result.get(name), some(repair)) }
+  }
+
+  var repairs = Map<Text, Repair>()
+  for name, state in take @states {
+    :repaired(repair) = take state.turn else panic("each one was repaired")
+    repairs[name] = repair
+  }
+
+  repairs
 }
 
 // The calculation is current, and has the writes and the steps of a fresh run without its records.
@@ -141,12 +170,14 @@ pub fn refresh(edit catalog: Catalog, calculations: Map<Text, Calculation>) -> M
 
   was = copy catalog
   names = calculations.keys()
-  var writers = Writers(), progress = Progress { yielding: Set.of(names) }
+  var writers = Writers(), progress = Progress { states: Map.of(names, name => (name, State {})) }
   for at, name in names { writers.add(at, calculations[name].script) }
   sources = calculations.map((_, calculation) => writers.sources_of(calculation.script))
 
-  // One pass is enough, unless a calculation owned a record that its script can't write.
-  while not calculations.all((name, _) => progress.is_settled(catalog, name)) {
+  // One pass is enough, unless someone has copied one calculation's file over another's. That one
+  // then owns records which its script can't write. The groups go by the scripts, so a reader of
+  // those records may have its turn before they're removed, and need another.
+  while not calculations.all((name, _) => progress.states[name].is_settled(catalog.records)) {
     invariant progress.is_sound(was, catalog, calculations)
 
     for group in feeding.groups(sources) {
@@ -154,17 +185,17 @@ pub fn refresh(edit catalog: Catalog, calculations: Map<Text, Calculation>) -> M
 
       // If one that could feed them has failed, they would only be worked out on its old numbers.
       feeders = Set.of(group.flat_map(at => copy sources[at])).difference(Set.of(group))
-      if feeders.all(at => progress.has_succeeded(names[at])) {
+      if feeders.all(at => progress.states[names[at]].has_succeeded()) {
         progress.settle(edit catalog, was, calculations, group.map(at => copy names[at]))
       }
     }
 
-    if calculations.any((name, _) => progress.is_in_trouble(name)) {
+    if progress.states.any((_, state) => state.is_in_trouble()) {
       fail blame.Failure { calculations, writers, progress, was, catalog }.refusal()
     }
   }
 
-  repairs = take progress.repairs
+  repairs = progress.into_repairs()
   prove every name, calculation in calculations {
     repairs.get(name) is some(repair)
       and is_refreshed(calculation.script, calculation.earlier, catalog, name, repair.outcome.steps)
@@ -191,14 +222,17 @@ fn Progress.settle(
   // One that feeds one way is repaired just once, even if it's refused.
   claim if names.size == 1 { engine.repair.calls.size <= 1 }
 
-  for name in names { @yielding.swap_remove(name) }
+  for name in names {
+    if @states[name].turn is :waiting { @states[name].turn = :due }
+  }
+
   if names is [only] {
     _ = @take_turn(edit catalog, was, calculations, only)
   } else {
     @go_round(edit catalog, was, calculations, names)
   }
 
-  @finished.extend(names)
+  for name in names { @states[name].is_finished = true }
 }
 
 // Goes round these calculations until their records stop changing, or the rounds run out. A problem
@@ -221,12 +255,12 @@ fn Progress.go_round(
   for rounds_left in reverse 0..calculations.size + spare_rounds {
     var has_changed = false
     for name in names {
-      if @is_settled(catalog, name) { continue }
-      was_yielding = @yielding.has(name)
+      if @states[name].is_settled(catalog.records) { continue }
+      gave_way = @states[name].gives_way()
       keys = @take_turn(edit catalog, was, calculations, name)
 
-      // Beginning to yield is a change too, since it may let another writer in.
-      if keys.is_empty() and (was_yielding or not @yielding.has(name)) { continue }
+      // Beginning to give way is a change too, since it may let another writer in.
+      if keys.is_empty() and (gave_way or not @states[name].gives_way()) { continue }
       has_changed = true
       if rounds_left < last_rounds { restless.get_or_insert(name, Set()).extend(keys) }
     }
@@ -234,19 +268,15 @@ fn Progress.go_round(
     if not has_changed { return }
   }
 
-  for name, keys in take restless { @restless[name] = keys }
-}
-
-fn Progress.is_settled(self, catalog: Catalog, name: Str) -> Bool {
-  repair = @repairs.get(name) else return false
-  repair.lookups.agree_with(catalog.records)
+  for name, keys in take restless { @states[name].restless_keys = keys }
 }
 
 // A record's old owner can take it back from another of its group, if it turns out to write it
 // after all.
 fn Progress.may_write(self, catalog: Catalog, was: Catalog, name: Str, key: Str) -> Bool {
   holder = catalog.owners.get(key) else return true
-  @yielding.has(holder) or (was.owners.get(key) == name and not @finished.has(holder))
+  state = @states.get(holder) else return false
+  state.gives_way() or (was.owners.get(key) == name and not state.is_finished)
 }
 
 // Repairs one calculation on the records as they are so far. Returns the keys of those of its own
@@ -263,19 +293,12 @@ fn Progress.take_turn(
   claim @is_sound(was, catalog, calculations)
   claim differs_only_in_records(old catalog, catalog)
 
-  @repairs.swap_remove(name)
-  @setbacks.swap_remove(name)
+  @states[name].turn = :due
   held = release(edit catalog, was, name)
-  (attempt, rows) = @attempt(catalog, was, name, calculations[name], held)
+  (turn, rows) = @attempt(catalog, was, name, calculations[name], held)
   @displace_holders(catalog, name, rows)
   ownership.deposit(edit catalog, name, rows)
-  if attempt.yields() { @yielding.add(name) } else { @yielding.swap_remove(name) }
-
-  match take attempt {
-    :repaired(repair) => @repairs[name] = repair
-    :refused(setback) => @setbacks[name] = setback
-  }
-
+  @states[name].turn = turn
   differing_keys(held, rows)
 }
 
@@ -287,7 +310,7 @@ fn Progress.attempt(
   name: Str,
   calculation: Calculation,
   held: Records,
-) -> (Attempt, Records) {
+) -> (Turn, Records) {
   proved require calculation.script.is_numbered()
 
   claim if result.0 is :repaired(repair) {
@@ -302,39 +325,43 @@ fn Progress.attempt(
     // Its rows stay for those that read them, but it stands in nobody's way with any new ones.
     rows = held.filter((key, _) => was.owners.get(key) == name)
     return (
-      :refused(Setback { keys: stop.lookups(script), problem: :stopped(stop), yields: true }),
+      :refused(Setback { keys: stop.lookups(script), problem: :stopped(stop), can_run: false }),
       rows,
     )
   }
 
   // Even if one of its records is taken, the owner sees the rest, and may let go because of them.
   var rows = outcome.writes.filter((key, _) => @may_write(others, was, name, key))
-  attempt = judge(script, others, rows, outcome)
+  repair = judge(script, others, rows, outcome) catch setback {
+    // One that can't run takes nothing, or two could take a record from each other for ever.
+    if not setback.can_run { rows.retain((key, _) => not others.owners.has(key)) }
+    return (:refused(setback), rows)
+  }
 
-  // One that yields takes nothing, or two could take a record from each other for ever.
-  if attempt.yields() { rows.retain((key, _) => not others.owners.has(key)) }
-
-  (attempt, rows)
+  (:repaired(repair), rows)
 }
 
 // A repair that has lost one of its records to this calculation can't be stored.
 fn Progress.displace_holders(edit self, catalog: Catalog, name: Str, rows: Records) {
-  claim identical(@yielding, old @yielding)
-  claim every other, repair in @repairs {
-    identical((old @repairs).get(other), some(repair))
-      and every key, _ in rows { catalog.owners.get(key) != other }
+  claim every other, state in @states {
+    (old @states).get(other) is some(before)
+      and if state.turn is :repaired(_) {
+        identical(state.turn, before.turn)
+          and every key, _ in rows { catalog.owners.get(key) != other }
+      }
   }
 
   for key, _ in rows {
     holder = catalog.owners.get(key) else continue
-    repair = @repairs.swap_remove(holder) else continue
-    @setbacks[holder] = Setback.for_conflict(AlreadyOwned { key, owner: name }, repair.lookups)
+    :repaired(repair) = @states[holder].turn else continue
+    setback = Setback.for_conflict(AlreadyOwned { key, owner: name }, repair.lookups)
+    @states[holder].turn = :refused(setback)
   }
 }
 
 // It depends on the record's holder too, which might let go if it were out of trouble.
 fn Setback.for_conflict(take conflict: AlreadyOwned, lookups: Lookups) -> Setback {
-  Setback { keys: lookups.keys() + [conflict.key], problem: :owned(conflict), yields: false }
+  Setback { keys: lookups.keys() + [conflict.key], problem: :owned(conflict), can_run: true }
 }
 
 fn differing_keys(before: Records, after: Records) -> List<Text> {
@@ -375,11 +402,11 @@ fn release(edit catalog: Catalog, was: Catalog, name: Str) -> Records {
 }
 
 // `free` has those of its writes that it may make.
-fn judge(script: Script, others: Catalog, free: Records, take outcome: Outcome) -> Attempt {
-  claim if result is :repaired(repair) {
-    identical(repair.outcome, outcome)
+fn judge(script: Script, others: Catalog, free: Records, take outcome: Outcome) -> Repair {
+  claim if succeeds {
+    identical(result.outcome, outcome)
       and every key, _ in outcome.writes { free.has(key) }
-      and if is_outcome_of(script, others.records, outcome) { is_self_contained(script, repair) }
+      and if is_outcome_of(script, others.records, outcome) { is_self_contained(script, result) }
   }
 
   lookups = Lookups.of(script, others.records, outcome.steps)
@@ -387,15 +414,15 @@ fn judge(script: Script, others: Catalog, free: Records, take outcome: Outcome) 
   for key, _ in outcome.writes {
     if free.has(key) { continue }
     conflict = Setback.for_conflict(AlreadyOwned { key, owner: others.owners[key] }, lookups)
-    return :refused(Setback { ..conflict, yields: feedback is not none })
+    fail Setback { ..conflict, can_run: feedback is none }
   }
 
   if feedback is some(early) {
-    return :refused(Setback { problem: :feedback(early), keys: lookups.keys(), yields: true })
+    fail Setback { problem: :feedback(early), keys: lookups.keys(), can_run: false }
   }
 
   proof lookups_are_enough(script, others.records, outcome, lookups)
-  :repaired(Repair { outcome, lookups })
+  Repair { outcome, lookups }
 }
 
 fn feedback_in(script: Script, outcome: Outcome) -> Feedback? {
@@ -434,9 +461,13 @@ spec fn Progress.is_sound(
   now: Catalog,
   calculations: Map<Text, Calculation>,
 ) -> Bool {
-  only_changes_theirs(was, now, calculations)
-    and are_in_place(@repairs, now, calculations)
-    and every name in @yielding { calculations.has(name) }
+  only_changes_theirs(was, now, calculations) and every name, state in @states {
+    calculations.get(name) is some(calculation)
+      and if state.turn is :repaired(repair) {
+        is_true_repair(calculation, repair)
+          and owns_just(now, name, SpecMap.of(repair.outcome.writes))
+      }
+  }
 }
 
 spec fn differs_only_in_records(was: Catalog, now: Catalog) -> Bool {
@@ -503,18 +534,6 @@ proof fn lookups_are_enough(script: Script, stored: Records, outcome: Outcome, l
 
   prove fresh.agree(end.steps, stored, lookups.found)
   fresh.depends_only_on_lookups(script, stored, lookups.found)
-}
-
-spec fn are_in_place(
-  repairs: Map<Text, Repair>,
-  catalog: Catalog,
-  calculations: Map<Text, Calculation>,
-) -> Bool {
-  every name, repair in repairs {
-    calculations.get(name) is some(calculation)
-      and is_true_repair(calculation, repair)
-      and owns_just(catalog, name, SpecMap.of(repair.outcome.writes))
-  }
 }
 
 proof fn a_settled_repair_is_fresh(
