@@ -49,6 +49,11 @@ pub spec fn only_changes_own(was: Catalog, now: Catalog, name: Str) -> Bool {
   }
 }
 
+// Nothing has changed but the records and their owners.
+pub spec fn differs_only_in_records(was: Catalog, now: Catalog) -> Bool {
+  identical(now, Catalog { ..was, records: now.records, owners: now.owners })
+}
+
 pub data AlreadyOwned { key: Text, owner: Text }
 
 pub AlreadyOwned is Shown {
@@ -172,11 +177,7 @@ pub fn withdraw(edit catalog: Catalog, name: Str) -> Records {
       and if result.has(key) { result.get(key) == (old catalog).records.get(key) }
   }
 
-  claim identical(catalog, Catalog {
-    ..old catalog,
-    records: catalog.records,
-    owners: catalog.owners,
-  })
+  claim differs_only_in_records(old catalog, catalog)
 
   var owned = Records()
   for key, owner in catalog.owners {
@@ -222,11 +223,7 @@ pub fn deposit(edit catalog: Catalog, name: Str, owned: Records) {
       }
   }
 
-  claim identical(catalog, Catalog {
-    ..old catalog,
-    records: catalog.records,
-    owners: catalog.owners,
-  })
+  claim differs_only_in_records(old catalog, catalog)
 
   for key, value in owned {
     catalog.records[key] = value

@@ -7,7 +7,7 @@ import ./blame
 import ./engine { Outcome, Steps, Stopped }
 import ./feeding { Writers }
 import ./fresh
-import ./ownership { AlreadyOwned, Feedback }
+import ./ownership { AlreadyOwned, Feedback, differs_only_in_records }
 import ./records { Records }
 import ./script { Script, evaluate }
 import ./store { Catalog }
@@ -154,11 +154,7 @@ pub fn refresh(edit catalog: Catalog, calculations: Map<Text, Calculation>) -> M
   }
 
   claim if succeeds { only_changes_theirs(old catalog, catalog, calculations) }
-  claim identical(catalog, Catalog {
-    ..old catalog,
-    records: catalog.records,
-    owners: catalog.owners,
-  })
+  claim differs_only_in_records(old catalog, catalog)
 
   // Only the repair calculates, and in every round it's shown all of a calculation's saved steps.
   claim never uses evaluate except [engine.repair]
@@ -385,11 +381,7 @@ fn release(edit catalog: Catalog, was: Catalog, name: Str) -> Records {
       and result.has(key) == ((old catalog).owners.get(key) == name)
   }
 
-  claim identical(catalog, Catalog {
-    ..old catalog,
-    records: catalog.records,
-    owners: catalog.owners,
-  })
+  claim differs_only_in_records(old catalog, catalog)
 
   held = ownership.withdraw(edit catalog, name)
   for key, _ in held {
@@ -468,10 +460,6 @@ spec fn Progress.is_sound(
           and owns_just(now, name, SpecMap.of(repair.outcome.writes))
       }
   }
-}
-
-spec fn differs_only_in_records(was: Catalog, now: Catalog) -> Bool {
-  identical(now, Catalog { ..was, records: now.records, owners: now.owners })
 }
 
 // If the calculation had this record, it's back as the tester left it, or gone if it wasn't hers.

@@ -480,11 +480,7 @@ fn renew(edit catalog: Catalog, name: Str, earlier: Transaction, verb: Str) -> (
   }
 
   claim if succeeds { ownership.only_changes_own(old catalog, catalog, name) }
-  claim identical(catalog, Catalog {
-    ..old catalog,
-    records: catalog.records,
-    owners: catalog.owners,
-  })
+  claim ownership.differs_only_in_records(old catalog, catalog)
 
   // Only `Run.step` calculates, and it's always shown all of the saved steps.
   claim never uses evaluate except [engine.repair]
