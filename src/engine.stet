@@ -135,22 +135,31 @@ fn predecessors(feeders: [Size?], under: Size?) -> List<Int> {
 
 // The step that it stopped at always counts.
 fn Stopped.lookups_at(self, script: Script, positions: [Int]) -> List<Text> {
-  var keys = Set.of(unfed_keys(script, @id, @inputs, @feeders))
+  var keys = Set<Text>()
+  each_lookup(script, @id, @inputs, @feeders, key => _ = keys.add(key))
   for position in positions {
+    id = @taken.key_at(position)
     step = @taken.value_at(position)
-    keys.extend(unfed_keys(script, @taken.key_at(position), step.inputs, step.feeders))
+    each_lookup(script, id, step.inputs, step.feeders, key => _ = keys.add(key))
   }
 
   keys.into_list()
 }
 
-fn unfed_keys(script: Script, id: StepId, values: [Int?], feeders: [Size?]) -> List<Text> {
-  var keys = List<Text>()
+// Visits each key that a step looked up in the store. Those are its records that have no feeder,
+// since the run hadn't written them yet. It's inline so that its callers' proofs can follow it.
+pub inline fn each_lookup<E>(
+  script: Script,
+  id: StepId,
+  values: [Int?],
+  feeders: [Size?],
+  visit: fn(take Text) fails E,
+) {
   for at, input in script.formulas[id.formula].inputs {
-    if input is :record(pattern) and feeders[at] is none { keys.push(filled_key(pattern, values)) }
+    if input is :record(pattern) and feeders[at] is none {
+      visit(filled_key(pattern, values[..at]))
+    }
   }
-
-  keys
 }
 
 // What a run only reads.

@@ -108,17 +108,13 @@ pub fn repair(script: Script, others: Catalog, earlier: Steps) -> Outcome {
   outcome
 }
 
-// An input with no feeder came from the store, so the run hadn't written it yet.
 pub fn refuse_feedback(script: Script, outcome: Outcome) {
   claim fails == outcome.shows_feedback(script)
 
   for id, step in outcome.steps {
-    for position, input in script.formulas[id.formula].inputs {
-      if input is :record(pattern) and step.feeders[position] is none {
-        key = engine.filled_key(pattern, step.inputs[..position])
-        if outcome.writes.has(key) { fail Feedback { id, key } }
-      }
-    }
+    engine.each_lookup(script, id, step.inputs, step.feeders, key => {
+      if outcome.writes.has(key) { fail Feedback { id, key } }
+    })
   }
 }
 

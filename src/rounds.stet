@@ -422,18 +422,14 @@ fn feedback_in(script: Script, outcome: Outcome) -> Feedback? {
   none
 }
 
-// An input with no feeder came from the store.
 fn Lookups.of(script: Script, stored: Records, steps: Steps) -> Lookups {
   claim result.cover(script, steps) and result.agree_with(stored)
 
   var found = Records(), missing = Set<Text>()
   for id, step in steps {
-    for position, input in script.formulas[id.formula].inputs {
-      if input is :record(pattern) and step.feeders[position] is none {
-        key = engine.filled_key(pattern, step.inputs[..position])
-        if stored.get(key) is some(value) { found[key] = value } else { missing.add(key) }
-      }
-    }
+    engine.each_lookup(script, id, step.inputs, step.feeders, key => {
+      if stored.get(key) is some(value) { found[key] = value } else { missing.add(key) }
+    })
   }
 
   Lookups { found, missing }
