@@ -1,5 +1,5 @@
 // Which records a kept calculation owns, and what it may write.
-import ./engine { Outcome, StepId, Steps }
+import ./engine { Outcome, StepId, Steps, Stopped }
 import ./fresh
 import ./records { Records }
 import ./script { Script }
@@ -77,6 +77,9 @@ pub fn refuse_if_any_owned(catalog: Catalog, writes: Records) {
 // A step had this record as an input, and the run only wrote it in that step or later.
 pub data Feedback { id: StepId, key: Text }
 
+// Why a run can't be kept.
+pub type Problem = stopped(Stopped) | owned(AlreadyOwned) | feedback(Feedback)
+
 // Repairs a calculation whose own records have been withdrawn, and fails if it can't be kept.
 pub fn repair(script: Script, others: Catalog, earlier: Steps) -> Outcome {
   proved require script.is_numbered()
@@ -101,21 +104,41 @@ pub fn repair(script: Script, others: Catalog, earlier: Steps) -> Outcome {
     every key, _ in result.writes { not others.owners.has(key) }
   }
 
-  outcome = engine.repair(script, others.records, earlier)
+  outcome = engine.repair(script, others.records, earlier) catch stop { fail Problem.stopped(stop) }
   proof engine.steps_show_feedback(script, others.records, outcome)
-  refuse_if_any_owned(others, outcome.writes)
-  refuse_feedback(script, outcome)
+  refuse_unless_keepable(script, others, outcome, key => not others.owners.has(key))
   outcome
 }
 
-pub fn refuse_feedback(script: Script, outcome: Outcome) {
-  claim fails == outcome.shows_feedback(script)
+// Every keep and refresh decides here whether a finished run may be kept. `may_write` has to accept
+// each record that nobody owns.
+pub fn refuse_unless_keepable(
+  script: Script,
+  others: Catalog,
+  outcome: Outcome,
+  may_write: fn(Str) -> Bool,
+) {
+  for key, _ in outcome.writes {
+    if not may_write(key) {
+      fail Problem.owned(AlreadyOwned { key, owner: others.owners[key] })
+    }
+  }
+
+  if feedback_in(script, outcome) is some(early) { fail Problem.feedback(early) }
+}
+
+pub fn feedback_in(script: Script, outcome: Outcome) -> Feedback? {
+  claim (result is not none) == outcome.shows_feedback(script)
 
   for id, step in outcome.steps {
     engine.each_lookup(script, id, step.inputs, step.feeders, key => {
       if outcome.writes.has(key) { fail Feedback { id, key } }
-    })
+    }) catch early {
+      return early
+    }
   }
+
+  none
 }
 
 pub table Standing | word: Str {

@@ -1,6 +1,6 @@
 // Describes runs and repairs to the designer, with a line for each step.
 import ./engine { Outcome, Step, StepId, Steps, Stopped, Verdict }
-import ./ownership { Feedback }
+import ./ownership { Problem }
 import ./records { Records }
 import ./script { Formula, Script }
 
@@ -69,8 +69,14 @@ pub fn stopped(script: Script, stop: Stopped) -> Text {
   "{label(script, stop.id)}: {reason}"
 }
 
-pub fn feedback(script: Script, found: Feedback) -> Text {
-  "{label(script, found.id)}: a kept calculation can't read [{found.key}] before it writes it"
+// Says why a calculation can't be kept or refreshed.
+pub fn refusal(script: Script, problem: Problem) -> Text {
+  match problem {
+    :stopped(stop) => stopped(script, stop)
+    :owned(conflict) => "{conflict}"
+    :feedback(early) =>
+      "{label(script, early.id)}: a kept calculation can't read [{early.key}] before it writes it"
+  }
 }
 
 fn label(script: Script, id: StepId) -> Text {

@@ -4,17 +4,15 @@
 // more: this goes round them, and repairs one again whenever a record that it looked up has
 // changed. Each repair is compared with the saved steps, and takes the place of the one before it.
 import ./blame
-import ./engine { Outcome, Steps, Stopped }
+import ./engine { Outcome, Steps }
 import ./feeding { Writers }
 import ./fresh
-import ./ownership { AlreadyOwned, Feedback, differs_only_in_records }
+import ./ownership { AlreadyOwned, Problem, differs_only_in_records }
 import ./records { Records }
 import ./script { Script, evaluate }
 import ./store { Catalog }
 
 pub data Calculation { source: Text, script: Script, earlier: Steps }
-
-pub type Problem = stopped(Stopped) | feedback(Feedback) | owned(AlreadyOwned)
 
 pub type Refusal =
   | refused(name: Text, Problem)
@@ -350,14 +348,17 @@ fn Progress.displace_holders(edit self, catalog: Catalog, name: Str, rows: Recor
   for key, _ in rows {
     holder = catalog.owners.get(key) else continue
     :repaired(repair) = @states[holder].turn else continue
-    setback = Setback.for_conflict(AlreadyOwned { key, owner: name }, repair.lookups)
+    setback = Setback.of(:owned(AlreadyOwned { key, owner: name }), repair.lookups, can_run: true)
     @states[holder].turn = :refused(setback)
   }
 }
 
-// It depends on the record's holder too, which might let go if it were out of trouble.
-fn Setback.for_conflict(take conflict: AlreadyOwned, lookups: Lookups) -> Setback {
-  Setback { keys: lookups.keys() + [conflict.key], problem: :owned(conflict), can_run: true }
+fn Setback.of(take problem: Problem, lookups: Lookups, can_run: Bool) -> Setback {
+  var keys = lookups.keys()
+
+  // It depends on that record's holder too, which might let go if it were out of trouble.
+  if problem is :owned(conflict) { keys.push(conflict.key) }
+  Setback { problem, keys, can_run }
 }
 
 fn differing_keys(before: Records, after: Records) -> List<Text> {
@@ -402,24 +403,14 @@ fn judge(script: Script, others: Catalog, free: Records, take outcome: Outcome) 
   }
 
   lookups = Lookups.of(script, others.records, outcome.steps)
-  feedback = feedback_in(script, outcome)
-  for key, _ in outcome.writes {
-    if free.has(key) { continue }
-    conflict = Setback.for_conflict(AlreadyOwned { key, owner: others.owners[key] }, lookups)
-    fail Setback { ..conflict, can_run: feedback is none }
-  }
-
-  if feedback is some(early) {
-    fail Setback { problem: :feedback(early), keys: lookups.keys(), can_run: false }
+  ownership.refuse_unless_keepable(script, others, outcome, key => free.has(key)) catch problem {
+    // A record that's owned is reported first, so the run may have fed on itself as well.
+    can_run = problem is :owned(_) and ownership.feedback_in(script, outcome) is none
+    fail Setback.of(problem, lookups, can_run)
   }
 
   proof lookups_are_enough(script, others.records, outcome, lookups)
   Repair { outcome, lookups }
-}
-
-fn feedback_in(script: Script, outcome: Outcome) -> Feedback? {
-  ownership.refuse_feedback(script, outcome) catch early { return early }
-  none
 }
 
 fn Lookups.of(script: Script, stored: Records, steps: Steps) -> Lookups {

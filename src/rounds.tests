@@ -1,3 +1,4 @@
+import ./ownership { Feedback }
 import ./parser
 import ./plans { Plan }
 import ./script { Expr }

@@ -5,7 +5,7 @@ import scan
 import system
 import ./engine { Steps, Stopped }
 import ./fresh
-import ./ownership { AlreadyOwned, Feedback, Standing }
+import ./ownership { Standing }
 import ./parser
 import ./report
 import ./rounds { Calculation, Refusal, Repair }
@@ -353,11 +353,8 @@ spec fn was_saved(catalog: Catalog, name: Str, calculation: Calculation, repair:
 
 fn explain_refusal(calculations: Map<Text, Calculation>, reason: Refusal) -> error.Error {
   match reason {
-    :refused(name, problem) => cannot_refresh(name, match problem {
-      :stopped(stop) => report.stopped(calculations[name].script, stop)
-      :feedback(found) => report.feedback(calculations[name].script, found)
-      :owned(conflict) => "{conflict}"
-    })
+    :refused(name, problem) =>
+      cannot_refresh(name, report.refusal(calculations[name].script, problem))
     :unsettled(names) => cannot_refresh(
       names.join(", "),
       "kept calculations feed each other, and their records don't settle",
@@ -489,12 +486,8 @@ fn renew(edit catalog: Catalog, name: Str, earlier: Transaction, verb: Str) -> (
   script = parse(earlier.source)
   owned = ownership.withdraw(edit catalog, name)
   proof ownership.after_withdrawal(script, old catalog, catalog, name)
-  outcome = ownership.repair(script, catalog, earlier.steps) catch e {
-    match e {
-      Stopped(stop) => fail explain(script, stop)
-      Feedback(found) => fail refusal(report.feedback(script, found))
-      AlreadyOwned(conflict) => fail conflict
-    }
+  outcome = ownership.repair(script, catalog, earlier.steps) catch problem {
+    fail refusal(report.refusal(script, problem))
   }
 
   ownership.deposit(edit catalog, name, outcome.writes)
