@@ -250,6 +250,20 @@ pub fn deposit(edit catalog: Catalog, name: Str, owned: Records) {
   }
 }
 
+// Returns the keys of each calculation's records. One that owns none is left out.
+pub fn keys_by_owner(catalog: Catalog) -> Map<Text, List<Text>> {
+  var keys = Map<Text, List<Text>>()
+  for key, owner in catalog.owners { keys.get_or_insert(owner, []).push(key) }
+  keys
+}
+
+// Returns the keys that a calculation owned and no longer writes. They count as removed even if
+// another calculation has taken them.
+pub fn removed_keys(take owned: List<Text>, outcome: Outcome) -> List<Text> {
+  owned.retain(key => not outcome.writes.has(key))
+  owned
+}
+
 // The rest is only for the proofs.
 
 // Whoever replaces a calculation's records with those of its allowed run leaves it current.

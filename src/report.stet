@@ -24,8 +24,8 @@ pub fn repair(script: Script, earlier: Steps, outcome: Outcome) -> Text {
   text
 }
 
-pub fn removals(removed: Records) -> Text {
-  records.in_order(removed.keys()).map(key => "remove  {key} (was {removed[key]})\n").join("")
+pub fn removals(removed: [Text], owned: Records) -> Text {
+  records.in_order(removed).map(key => "remove  {key} (was {owned[key]})\n").join("")
 }
 
 pub fn totals(earlier: Steps, outcome: Outcome) -> Text {

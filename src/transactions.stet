@@ -233,12 +233,12 @@ fn renew_all(folder: Folder, edit catalog: Catalog) -> Text {
   }
 
   calculations = load_all(folder, catalog)
-  owners = copy catalog.owners
+  owned = ownership.keys_by_owner(catalog)
   repairs = rounds.refresh(edit catalog, calculations) catch reason {
     fail explain_refusal(calculations, reason)
   }
 
-  text = endings(calculations, repairs, owners)
+  text = endings(calculations, repairs, owned)
   spec repaired = catalog
   save_all(folder, edit catalog, calculations, repairs)
   prove identical(repaired, with_records_of(old catalog, catalog))
@@ -290,17 +290,17 @@ fn load_calculation(folder: Folder, catalog: Catalog, name: Str) -> Calculation 
   Calculation { script: parse(source), source, earlier: steps }
 }
 
-// `owners` is from before the repairs.
+// `owned` is from before the repairs.
 fn endings(
   calculations: Map<Text, Calculation>,
   repairs: Map<Text, Repair>,
-  owners: Map<Text, Text>,
+  take owned: Map<Text, List<Text>>,
 ) -> Text {
   var text = ""
   for name, calculation in calculations {
     outcome = repairs[name].outcome
-    removed = owners.count((key, owner) => owner == name and not outcome.writes.has(key))
-    text.add(report.ending("refreshed {name}", calculation.earlier, outcome, removed))
+    removed = ownership.removed_keys(owned.swap_remove(name) else [], outcome)
+    text.add(report.ending("refreshed {name}", calculation.earlier, outcome, removed.size))
   }
 
   text
@@ -493,9 +493,9 @@ fn renew(edit catalog: Catalog, name: Str, earlier: Transaction, verb: Str) -> (
   ownership.deposit(edit catalog, name, outcome.writes)
   proof ownership.a_replacement_is_current(script, old catalog, catalog, name)
 
-  removed = owned.filter((key, _) => not outcome.writes.has(key))
+  removed = ownership.removed_keys(owned.keys(), outcome)
   text = report.repair(script, earlier.steps, outcome)
-    + report.removals(removed)
+    + report.removals(removed, owned)
     + report.ending("{verb} {name}", earlier.steps, outcome, removed.size)
   (outcome.steps, text)
 }
