@@ -2,8 +2,9 @@
 // read it, so the blame goes to one that doesn't read another in trouble.
 import graph
 import ./feeding { Writers }
+import ./judging { Setback }
 import ./ownership { AlreadyOwned }
-import ./rounds { Calculation, Progress, Refusal, Setback, State }
+import ./rounds { Calculation, Progress, Refusal, State }
 import ./store { Catalog }
 
 // The refresh as it stood when it gave up. A calculation is known by its position.

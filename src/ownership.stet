@@ -49,6 +49,46 @@ pub spec fn only_changes_own(was: Catalog, now: Catalog, name: Str) -> Bool {
   }
 }
 
+// The calculation is current, and has the writes and the steps of a fresh run without its records.
+pub spec fn is_refreshed(
+  script: Script,
+  earlier: Steps,
+  now: Catalog,
+  name: Str,
+  steps: Steps,
+) -> Bool {
+  if engine.are_sound(script, earlier) {
+    allowed_run(script, now, name) is some(end)
+      and owns_just(now, name, end.writes)
+      and is_current(script, now, name)
+      and engine.are_recorded(script, end.steps, steps)
+      and engine.are_sound(script, steps)
+      and engine.have_true_verdicts(earlier, steps)
+  }
+}
+
+pub spec fn owns_just(catalog: Catalog, name: Str, owned: SpecMap<Text, Int>) -> Bool {
+  every key: Text {
+    (catalog.owners.get(key) == name) == owned.has(key)
+      and if owned.has(key) { catalog.records.get(key) == owned.get(key) }
+  }
+}
+
+// A record that these calculations have stopped owning is removed. One that they own neither before
+// nor after is as it was, and they take none from anyone else.
+pub spec fn only_changes_theirs<V: Any>(was: Catalog, now: Catalog, names: Map<Text, V>) -> Bool {
+  every key: Text {
+    was_theirs = was.owners.get(key) is some(owner) and names.has(owner)
+    if now.owners.get(key) is some(owner) and names.has(owner) {
+      was_theirs or not was.owners.has(key)
+    } else if was_theirs {
+      not now.records.has(key) and not now.owners.has(key)
+    } else {
+      now.records.get(key) == was.records.get(key) and now.owners.get(key) == was.owners.get(key)
+    }
+  }
+}
+
 // Nothing has changed but the records and their owners.
 pub spec fn differs_only_in_records(was: Catalog, now: Catalog) -> Bool {
   identical(now, Catalog { ..was, records: now.records, owners: now.owners })

@@ -7,7 +7,10 @@ import ./blame
 import ./engine { Outcome, Steps }
 import ./feeding { Writers }
 import ./fresh
-import ./ownership { AlreadyOwned, Problem, differs_only_in_records }
+import ./judging { Repair, Setback }
+import ./ownership {
+  AlreadyOwned, Problem, differs_only_in_records, is_refreshed, only_changes_theirs, owns_just,
+}
 import ./records { Records }
 import ./script { Script, evaluate }
 import ./store { Catalog }
@@ -17,19 +20,6 @@ pub data Calculation { source: Text, script: Script, earlier: Steps }
 pub type Refusal =
   | refused(name: Text, Problem)
   | unsettled(names: List<Text>)  // These kept changing each other's records.
-
-// What a run got from the store.
-pub data Lookups { found: Records, missing: Set<Text> }
-
-// A repair that may be stored, for as long as the records agree with its lookups.
-pub data Repair { outcome: Outcome, lookups: Lookups }
-
-// A run that can't be stored.
-pub data Setback {
-  problem: Problem,
-  keys: List<Text>,  // The records that brought it to that.
-  can_run: Bool,     // It neither stopped nor fed on itself, so its writes are known.
-}
 
 // What has come of a calculation's latest turn.
 pub type Turn =
@@ -91,46 +81,6 @@ fn Progress.into_repairs(take self) -> Map<Text, Repair> {
   }
 
   repairs
-}
-
-// The calculation is current, and has the writes and the steps of a fresh run without its records.
-pub spec fn is_refreshed(
-  script: Script,
-  earlier: Steps,
-  now: Catalog,
-  name: Str,
-  steps: Steps,
-) -> Bool {
-  if engine.are_sound(script, earlier) {
-    ownership.allowed_run(script, now, name) is some(end)
-      and owns_just(now, name, end.writes)
-      and ownership.is_current(script, now, name)
-      and engine.are_recorded(script, end.steps, steps)
-      and engine.are_sound(script, steps)
-      and engine.have_true_verdicts(earlier, steps)
-  }
-}
-
-spec fn owns_just(catalog: Catalog, name: Str, owned: SpecMap<Text, Int>) -> Bool {
-  every key: Text {
-    (catalog.owners.get(key) == name) == owned.has(key)
-      and if owned.has(key) { catalog.records.get(key) == owned.get(key) }
-  }
-}
-
-// A record that these calculations have stopped owning is removed. One that they own neither before
-// nor after is as it was, and they take none from anyone else.
-pub spec fn only_changes_theirs<V: Any>(was: Catalog, now: Catalog, names: Map<Text, V>) -> Bool {
-  every key: Text {
-    was_theirs = was.owners.get(key) is some(owner) and names.has(owner)
-    if now.owners.get(key) is some(owner) and names.has(owner) {
-      was_theirs or not was.owners.has(key)
-    } else if was_theirs {
-      not now.records.has(key) and not now.owners.has(key)
-    } else {
-      now.records.get(key) == was.records.get(key) and now.owners.get(key) == was.owners.get(key)
-    }
-  }
 }
 
 // Calculations that feed each other might go on for ever, and the tester is waiting for the lock.
@@ -326,7 +276,7 @@ fn Progress.attempt(
 
   // Even if one of its records is taken, the owner sees the rest, and may let go because of them.
   var rows = outcome.writes.filter((key, _) => @may_write(others, was, name, key))
-  repair = judge(script, others, rows, outcome) catch setback {
+  repair = judging.judge(script, others, rows, outcome) catch setback {
     // One that can't run takes nothing, or two could take a record from each other for ever.
     if not setback.can_run { rows.retain((key, _) => not others.owners.has(key)) }
     return (:refused(setback), rows)
@@ -351,14 +301,6 @@ fn Progress.displace_holders(edit self, catalog: Catalog, name: Str, rows: Recor
     setback = Setback.of(:owned(AlreadyOwned { key, owner: name }), repair.lookups, can_run: true)
     @states[holder].turn = :refused(setback)
   }
-}
-
-fn Setback.of(take problem: Problem, lookups: Lookups, can_run: Bool) -> Setback {
-  var keys = lookups.keys()
-
-  // It depends on that record's holder too, which might let go if it were out of trouble.
-  if problem is :owned(conflict) { keys.push(conflict.key) }
-  Setback { problem, keys, can_run }
 }
 
 fn differing_keys(before: Records, after: Records) -> List<Text> {
@@ -394,44 +336,6 @@ fn release(edit catalog: Catalog, was: Catalog, name: Str) -> Records {
   held
 }
 
-// `free` has those of its writes that it may make.
-fn judge(script: Script, others: Catalog, free: Records, take outcome: Outcome) -> Repair {
-  claim if succeeds {
-    identical(result.outcome, outcome)
-      and every key, _ in outcome.writes { free.has(key) }
-      and if is_outcome_of(script, others.records, outcome) { is_self_contained(script, result) }
-  }
-
-  lookups = Lookups.of(script, others.records, outcome.steps)
-  ownership.refuse_unless_keepable(script, others, outcome, key => free.has(key)) catch problem {
-    // A record that's owned is reported first, so the run may have fed on itself as well.
-    can_run = problem is :owned(_) and ownership.feedback_in(script, outcome) is none
-    fail Setback.of(problem, lookups, can_run)
-  }
-
-  proof lookups_are_enough(script, others.records, outcome, lookups)
-  Repair { outcome, lookups }
-}
-
-fn Lookups.of(script: Script, stored: Records, steps: Steps) -> Lookups {
-  claim result.cover(script, steps) and result.agree_with(stored)
-
-  var found = Records(), missing = Set<Text>()
-  for id, step in steps {
-    engine.each_lookup(script, id, step.inputs, step.feeders, key => {
-      if stored.get(key) is some(value) { found[key] = value } else { missing.add(key) }
-    })
-  }
-
-  Lookups { found, missing }
-}
-
-fn Lookups.keys(self) -> List<Text> { @found.keys() + @missing.keys() }
-
-fn Lookups.agree_with(self, stored: Records) -> Bool {
-  @found.all((key, value) => stored.get(key) == value) and @missing.all(key => not stored.has(key))
-}
-
 // The rest is only for the proofs.
 
 spec fn Progress.is_sound(
@@ -463,52 +367,10 @@ spec fn is_true_repair(calculation: Calculation, repair: Repair) -> Bool {
   opaque
 
   if engine.are_sound(calculation.script, calculation.earlier) {
-    is_self_contained(calculation.script, repair)
+    judging.is_self_contained(calculation.script, repair)
       and engine.are_sound(calculation.script, repair.outcome.steps)
       and engine.have_true_verdicts(calculation.earlier, repair.outcome.steps)
   }
-}
-
-spec fn is_outcome_of(script: Script, stored: Records, outcome: Outcome) -> Bool {
-  fresh.run(script, stored) is some(end)
-    and identical(SpecMap.of(outcome.writes), end.writes)
-    and engine.are_recorded(script, end.steps, outcome.steps)
-}
-
-// It's a fresh run on just the records that it found, and it has noted all that run's lookups.
-spec fn is_self_contained(script: Script, repair: Repair) -> Bool {
-  is_outcome_of(script, repair.lookups.found, repair.outcome)
-    and fresh.run(script, repair.lookups.found) is some(end)
-    and not end.feeds_on_itself()
-    and every key: Text {
-      if end.has_looked_up(key) { repair.lookups.has(key) }
-    }
-}
-
-spec fn Lookups.has(self, key: Text) -> Bool { @found.has(key) or @missing.has(key) }
-
-spec fn Lookups.cover(self, script: Script, steps: Steps) -> Bool {
-  every id, step in steps {
-    script.formulas.get(id.formula) is some(formula) and every at, input in formula.inputs {
-      if engine.unfed_key(input, step, at) is some(key) { @has(key) }
-    }
-  }
-}
-
-proof fn lookups_are_enough(script: Script, stored: Records, outcome: Outcome, lookups: Lookups) {
-  require lookups.cover(script, outcome.steps), lookups.agree_with(stored)
-  claim if is_outcome_of(script, stored, outcome) and not outcome.shows_feedback(script) {
-    is_self_contained(script, Repair { outcome, lookups })
-  }
-
-  if not is_outcome_of(script, stored, outcome) { return }
-  end = fresh.run(script, stored) else return
-  prove every key: Text {
-    if end.has_looked_up(key) { lookups.has(key) }
-  }
-
-  prove fresh.agree(end.steps, stored, lookups.found)
-  fresh.depends_only_on_lookups(script, stored, lookups.found)
 }
 
 proof fn a_settled_repair_is_fresh(

@@ -5,10 +5,11 @@ import scan
 import system
 import ./engine { Steps, Stopped }
 import ./fresh
+import ./judging { Repair }
 import ./ownership { Standing }
 import ./parser
 import ./report
-import ./rounds { Calculation, Refusal, Repair }
+import ./rounds { Calculation, Refusal }
 import ./script { Script, evaluate }
 import ./store { Catalog, Folder, KeptFiles, Transaction }
 
@@ -154,7 +155,7 @@ pub fn refresh_all(folder: Folder) -> Text {
   claim before store.save_catalog(_, now) {
     last store.load returned was
       and identical(now.open, was.open)
-      and rounds.only_changes_theirs(was, now, was.kept)
+      and ownership.only_changes_theirs(was, now, was.kept)
       and every name: Text { now.kept.has(name) == was.kept.has(name) }
   }
 
@@ -169,7 +170,7 @@ pub fn refresh_all(folder: Folder) -> Text {
       and last rounds.refresh returned done
       and every name, calculation in loaded {
         done.get(name) is some(repair)
-          and rounds.is_refreshed(
+          and ownership.is_refreshed(
             calculation.script,
             calculation.earlier,
             with_records_of(was, now),
@@ -216,7 +217,7 @@ fn renew_all(folder: Folder, edit catalog: Catalog) -> Text {
       and last rounds.refresh returned done
       and every name, calculation in loaded {
         done.get(name) is some(repair)
-          and rounds.is_refreshed(
+          and ownership.is_refreshed(
             calculation.script,
             calculation.earlier,
             with_records_of(old catalog, catalog),
@@ -228,7 +229,7 @@ fn renew_all(folder: Folder, edit catalog: Catalog) -> Text {
 
   claim if succeeds {
     identical(catalog.open, (old catalog).open)
-      and rounds.only_changes_theirs(old catalog, catalog, (old catalog).kept)
+      and ownership.only_changes_theirs(old catalog, catalog, (old catalog).kept)
       and every name: Text { catalog.kept.has(name) == (old catalog).kept.has(name) }
   }
 
