@@ -3,9 +3,13 @@
 import graph
 import ./feeding { Writers }
 import ./judging { Setback }
-import ./ownership { AlreadyOwned }
-import ./rounds { Calculation, Progress, Refusal, State }
+import ./ownership { AlreadyOwned, Problem }
 import ./store { Catalog }
+import ./turns { Calculation, Progress, State }
+
+pub type Refusal =
+  | refused(name: Text, Problem)
+  | unsettled(names: List<Text>)  // These kept changing each other's records.
 
 // The refresh as it stood when it gave up. A calculation is known by its position.
 pub data Failure {

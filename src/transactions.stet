@@ -3,15 +3,17 @@ import error
 import io
 import scan
 import system
+import ./blame { Refusal }
 import ./engine { Steps, Stopped }
 import ./fresh
 import ./judging { Repair }
 import ./ownership { Standing }
 import ./parser
 import ./report
-import ./rounds { Calculation, Refusal }
+import ./schedule
 import ./script { Script, evaluate }
 import ./store { Catalog, Folder, KeptFiles, Transaction }
+import ./turns { Calculation }
 
 // The script runs on a snapshot and holds no lock, so a long one keeps no tester waiting.
 pub fn begin(folder: Folder, name: Str, source: Str) -> Text {
@@ -167,7 +169,7 @@ pub fn refresh_all(folder: Folder) -> Text {
   claim before store.save_catalog(_, now) {
     last store.load returned was
       and last load_all returned loaded
-      and last rounds.refresh returned done
+      and last schedule.refresh returned done
       and every name, calculation in loaded {
         done.get(name) is some(repair)
           and ownership.is_refreshed(
@@ -181,11 +183,11 @@ pub fn refresh_all(folder: Folder) -> Text {
   }
 
   // If the repairs are refused, no file is saved.
-  claim before store.save_transaction(_, _, _) { rounds.refresh returned _ }
+  claim before store.save_transaction(_, _, _) { schedule.refresh returned _ }
 
   // Nothing is calculated but the repairs of the calculations as they were loaded.
-  claim never uses evaluate except [rounds.refresh]
-  claim before rounds.refresh(_, repaired) {
+  claim never uses evaluate except [schedule.refresh]
+  claim before schedule.refresh(_, repaired) {
     last load_all returned loaded and identical(repaired, loaded)
   }
 
@@ -195,7 +197,7 @@ pub fn refresh_all(folder: Folder) -> Text {
 // Each kept calculation was read from its file, and its new file has its script and its repair.
 spec fn were_all_saved(was: Catalog, now: Catalog) -> Bool {
   last load_all returned calculations
-    and last rounds.refresh returned repairs
+    and last schedule.refresh returned repairs
     and every name: Text { calculations.has(name) == was.kept.has(name) }
     and every _, calculation in calculations { is_parsed(calculation) }
     and every name, calculation in calculations { was_loaded(was, name, calculation) }
@@ -214,7 +216,7 @@ fn renew_all(folder: Folder, edit catalog: Catalog) -> Text {
   claim if succeeds { were_all_saved(old catalog, catalog) }
   claim if succeeds {
     last load_all returned loaded
-      and last rounds.refresh returned done
+      and last schedule.refresh returned done
       and every name, calculation in loaded {
         done.get(name) is some(repair)
           and ownership.is_refreshed(
@@ -235,7 +237,7 @@ fn renew_all(folder: Folder, edit catalog: Catalog) -> Text {
 
   calculations = load_all(folder, catalog)
   owned = ownership.keys_by_owner(catalog)
-  repairs = rounds.refresh(edit catalog, calculations) catch reason {
+  repairs = schedule.refresh(edit catalog, calculations) catch reason {
     fail explain_refusal(calculations, reason)
   }
 

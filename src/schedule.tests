@@ -1,6 +1,9 @@
-import ./ownership { Feedback }
+import ./blame { Refusal }
+import ./engine { Steps }
+import ./ownership { AlreadyOwned, Feedback }
 import ./parser
 import ./plans { Plan }
+import ./records { Records }
 import ./script { Expr }
 
 // This names an input that no formula has, so a step panics if it's worked out and not reused.
