@@ -1,4 +1,6 @@
 // Describes runs and repairs to the designer, with a line for each step.
+import error
+import system
 import ./engine { Outcome, Step, StepId, Steps, Stopped, Verdict }
 import ./ownership { Problem }
 import ./records { Records }
@@ -78,6 +80,9 @@ pub fn refusal(script: Script, problem: Problem) -> Text {
       "{label(script, early.id)}: a kept calculation can't read [{early.key}] before it writes it"
   }
 }
+
+// Returns a failure that prints just this message, with no quotes around it.
+pub fn as_error(message: Str) -> error.Error { error.other(system.unquoted_line(message)) }
 
 fn label(script: Script, id: StepId) -> Text {
   formula = script.formulas[id.formula]

@@ -2,7 +2,6 @@
 import error
 import io
 import scan
-import system
 import ./blame { Refusal }
 import ./engine { Steps, Stopped }
 import ./fresh
@@ -44,7 +43,10 @@ pub fn begin(folder: Folder, name: Str, source: Str) -> Text {
 
   script = parse(source)
   snapshot = store.load(folder).records
-  outcome = engine.run(script, snapshot) catch stop { fail explain(script, stop) }
+  outcome = engine.run(script, snapshot) catch stop {
+    fail report.as_error(report.stopped(script, stop))
+  }
+
   count = outcome.steps.size
   store.open_transaction(folder, name, Transaction { source, steps: outcome.steps })
   "began {name}: {count.with_noun("step", "steps")}\n"
@@ -69,17 +71,17 @@ pub fn commit(folder: Folder, name: Str) -> Text {
 
   // It saves nothing if it would write an owned record.
   claim before store.save_catalog(_, now) {
-    repair_into returned _ and last store.load returned was and spares_calculations(was, now)
+    repair_transaction returned _ and last store.load returned was and spares_calculations(was, now)
   }
 
   // Nothing is calculated but the repair of the transaction as it was loaded.
-  claim never uses evaluate except [repair_into]
-  claim before repair_into(_, repaired, _) {
+  claim never uses evaluate except [repair_transaction]
+  claim before repair_transaction(_, repaired, _) {
     last store.load_transaction returned saved and identical(repaired, saved)
   }
 
   store.commit_transaction(folder, name, (transaction, edit catalog) => {
-    repair_into(edit catalog, transaction, "committed {name}")
+    repair_transaction(edit catalog, transaction, "committed {name}")
   })
 }
 
@@ -109,16 +111,16 @@ pub fn keep(folder: Folder, name: Str) -> Text {
       and names_new_file(was, now, name, new_number)
       and saved.source == earlier.source
       and parser.parse(earlier.source) returns script
-      and is_renewal(script, was, now, name, earlier.steps, saved.steps)
+      and is_kept_afresh(script, was, now, name, earlier.steps, saved.steps)
   }
 
-  claim never uses evaluate except [renew]
-  claim before renew(_, _, repaired, _) {
+  claim never uses evaluate except [repair_calculation]
+  claim before repair_calculation(_, _, repaired, _) {
     last store.load_transaction returned saved and identical(repaired, saved)
   }
 
   store.keep_transaction(folder, name, (transaction, edit catalog) => {
-    renew(edit catalog, name, transaction, "kept")
+    repair_calculation(edit catalog, name, transaction, "kept")
   })
 }
 
@@ -135,17 +137,17 @@ pub fn refresh(folder: Folder, name: Str) -> Text {
       and names_new_file(was, now, name, new_number)
       and saved.source == earlier.source
       and parser.parse(earlier.source) returns script
-      and is_renewal(script, was, now, name, earlier.steps, saved.steps)
+      and is_kept_afresh(script, was, now, name, earlier.steps, saved.steps)
   }
 
   // Nothing is calculated but the repair of the calculation as it was loaded.
-  claim never uses evaluate except [renew]
-  claim before renew(_, _, repaired, _) {
+  claim never uses evaluate except [repair_calculation]
+  claim before repair_calculation(_, _, repaired, _) {
     last store.load_transaction returned saved and identical(repaired, saved)
   }
 
   store.refresh_calculation(folder, name, (calculation, edit catalog) => {
-    renew(edit catalog, name, calculation, "refreshed")
+    repair_calculation(edit catalog, name, calculation, "refreshed")
   })
 }
 
@@ -191,7 +193,7 @@ pub fn refresh_all(folder: Folder) -> Text {
     last load_all returned loaded and identical(repaired, loaded)
   }
 
-  store.change(folder, (edit catalog) => renew_all(folder, edit catalog))
+  store.change(folder, (edit catalog) => repair_and_save_all(folder, edit catalog))
 }
 
 // Each kept calculation was read from its file, and its new file has its script and its repair.
@@ -212,7 +214,7 @@ spec fn with_records_of(was: Catalog, now: Catalog) -> Catalog {
 }
 
 // Repairs all the calculations, saves their new steps, and returns what to print.
-fn renew_all(folder: Folder, edit catalog: Catalog) -> Text {
+fn repair_and_save_all(folder: Folder, edit catalog: Catalog) -> Text {
   claim if succeeds { were_all_saved(old catalog, catalog) }
   claim if succeeds {
     last load_all returned loaded
@@ -238,7 +240,7 @@ fn renew_all(folder: Folder, edit catalog: Catalog) -> Text {
   calculations = load_all(folder, catalog)
   owned = ownership.keys_by_owner(catalog)
   repairs = schedule.refresh(edit catalog, calculations) catch reason {
-    fail explain_refusal(calculations, reason)
+    fail error_naming_culprits(calculations, reason)
   }
 
   text = endings(calculations, repairs, owned)
@@ -354,7 +356,7 @@ spec fn was_saved(catalog: Catalog, name: Str, calculation: Calculation, repair:
   }
 }
 
-fn explain_refusal(calculations: Map<Text, Calculation>, reason: Refusal) -> error.Error {
+fn error_naming_culprits(calculations: Map<Text, Calculation>, reason: Refusal) -> error.Error {
   match reason {
     :refused(name, problem) =>
       cannot_refresh(name, report.refusal(calculations[name].script, problem))
@@ -366,7 +368,7 @@ fn explain_refusal(calculations: Map<Text, Calculation>, reason: Refusal) -> err
 }
 
 fn cannot_refresh(names: Str, reason: Str) -> error.Error {
-  refusal("can't refresh {names}: {reason}")
+  report.as_error("can't refresh {names}: {reason}")
 }
 
 // The calculation is kept in the next file, and every other is kept just as it was.
@@ -378,7 +380,7 @@ spec fn names_new_file(was: Catalog, now: Catalog, name: Str, number: Int) -> Bo
 }
 
 // The calculation got the writes and the steps of a fresh run without its records, and is current.
-spec fn is_renewal(
+spec fn is_kept_afresh(
   script: Script,
   was: Catalog,
   now: Catalog,
@@ -405,9 +407,9 @@ pub fn preview(folder: Folder, name: Str) -> Text {
   (transaction, snapshot) = store.inspect_transaction(folder, name)
   var scratch = copy snapshot
   if scratch.kept.has(name) {
-    renew(edit scratch, name, transaction, "would keep").1
+    repair_calculation(edit scratch, name, transaction, "would keep").1
   } else {
-    repair_into(edit scratch, transaction, "would commit {name}")
+    repair_transaction(edit scratch, transaction, "would commit {name}")
   }
 }
 
@@ -418,7 +420,7 @@ pub fn check(folder: Folder, name: Str) -> Text {
 
   (calculation, snapshot) = store.inspect_calculation(folder, name)
   var scratch = copy snapshot
-  renew(edit scratch, name, calculation, "would refresh").1
+  repair_calculation(edit scratch, name, calculation, "would refresh").1
 }
 
 pub fn check_all(folder: Folder) -> Text {
@@ -445,7 +447,9 @@ pub fn steps(folder: Folder, name: Str) -> Text {
   report.feeds(parse(transaction.source), transaction.steps)
 }
 
-fn repair_into(edit catalog: Catalog, transaction: Transaction, heading: Str) -> Text {
+// Repairs a transaction on all the records, and adds its writes as ordinary ones. Returns what to
+// print.
+fn repair_transaction(edit catalog: Catalog, transaction: Transaction, heading: Str) -> Text {
   // It only fails if a fresh run would, or would write an owned record.
   claim if parser.parse(transaction.source) returns script
       and engine.are_sound(script, transaction.steps)
@@ -459,7 +463,7 @@ fn repair_into(edit catalog: Catalog, transaction: Transaction, heading: Str) ->
 
   script = parse(transaction.source)
   outcome = engine.commit(script, edit catalog.records, transaction.steps) catch stop {
-    fail explain(script, stop)
+    fail report.as_error(report.stopped(script, stop))
   }
 
   ownership.refuse_if_any_owned(catalog, outcome.writes)
@@ -470,10 +474,15 @@ fn repair_into(edit catalog: Catalog, transaction: Transaction, heading: Str) ->
 
 // Repairs a calculation without the records that it owned, and gives it its writes in their place.
 // Returns its new steps, and what to print.
-fn renew(edit catalog: Catalog, name: Str, earlier: Transaction, verb: Str) -> (Steps, Text) {
+fn repair_calculation(
+  edit catalog: Catalog,
+  name: Str,
+  earlier: Transaction,
+  verb: Str,
+) -> (Steps, Text) {
   claim if parser.parse(earlier.source) returns script {
     if succeeds {
-      is_renewal(script, old catalog, catalog, name, earlier.steps, result.0)
+      is_kept_afresh(script, old catalog, catalog, name, earlier.steps, result.0)
     } else if engine.are_sound(script, earlier.steps) {
       ownership.allowed_run(script, old catalog, name) is none
     }
@@ -490,7 +499,7 @@ fn renew(edit catalog: Catalog, name: Str, earlier: Transaction, verb: Str) -> (
   owned = ownership.withdraw(edit catalog, name)
   proof ownership.after_withdrawal(script, old catalog, catalog, name)
   outcome = ownership.repair(script, catalog, earlier.steps) catch problem {
-    fail refusal(report.refusal(script, problem))
+    fail report.as_error(report.refusal(script, problem))
   }
 
   ownership.deposit(edit catalog, name, outcome.writes)
@@ -505,13 +514,9 @@ fn renew(edit catalog: Catalog, name: Str, earlier: Transaction, verb: Str) -> (
 
 fn parse(source: Str) -> Script {
   parser.parse(source) catch e {
-    fail refusal(match e {
+    fail report.as_error(match e {
       scan.ParseError(at) => "line {at.line}, column {at.column}: {at.message}"
       TooDeep(_) => "the script is nested too deeply"
     })
   }
 }
-
-fn explain(script: Script, stop: Stopped) -> error.Error { refusal(report.stopped(script, stop)) }
-
-fn refusal(message: Str) -> error.Error { error.other(system.unquoted_line(message)) }
