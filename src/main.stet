@@ -4,6 +4,7 @@ import error
 import io
 import ./ownership
 import ./records
+import ./refresh_all
 import ./store { Catalog }
 import ./transactions
 
@@ -118,7 +119,7 @@ fn run(path: Path, command: Command) -> Text {
     :status => return store.load(folder).open.keys().sorted().map(name => "{name}\n").join("")
     :keep(name) => return transactions.keep(folder, name)
     :refresh(some(name)) => return transactions.refresh(folder, name)
-    :refresh(none) => return transactions.refresh_all(folder)
+    :refresh(none) => return refresh_all.run(folder)
     :check(some(name)) => return transactions.check(folder, name)
     :check(none) => return transactions.check_all(folder)
     :forget(name) => store.forget_calculation(folder, name)
