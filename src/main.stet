@@ -2,6 +2,7 @@
 import cli
 import error
 import io
+import ./keeping
 import ./ownership
 import ./records
 import ./refresh_all
@@ -117,11 +118,11 @@ fn run(path: Path, command: Command) -> Text {
     :commit(name) => return transactions.commit(folder, name)
     :abort(name) => store.abort_transaction(folder, name)
     :status => return store.load(folder).open.keys().sorted().map(name => "{name}\n").join("")
-    :keep(name) => return transactions.keep(folder, name)
-    :refresh(some(name)) => return transactions.refresh(folder, name)
+    :keep(name) => return keeping.keep(folder, name)
+    :refresh(some(name)) => return keeping.refresh(folder, name)
     :refresh(none) => return refresh_all.run(folder)
-    :check(some(name)) => return transactions.check(folder, name)
-    :check(none) => return transactions.check_all(folder)
+    :check(some(name)) => return keeping.check(folder, name)
+    :check(none) => return keeping.check_all(folder)
     :forget(name) => store.forget_calculation(folder, name)
   }
 
