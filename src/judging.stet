@@ -18,6 +18,9 @@ pub data Setback {
   problem: Problem,
   keys: List<Text>,  // The records that brought it to that.
   can_run: Bool,     // It neither stopped nor fed on itself, so its writes are known.
+
+  // Another calculation took one of its records before it ran, and the problem is that one's.
+  intruder: Text? = none,
 }
 
 pub fn Setback.of(take problem: Problem, lookups: Lookups, can_run: Bool) -> Setback {

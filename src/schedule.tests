@@ -254,6 +254,14 @@ test "of several with faults of their own, the first is named" {
   ) fails Refusal.refused("B", :stopped(_))
 }
 
+test "one that takes a later one's record is ranked in that owner's place" {
+  expect refreshed(
+    "x = 1",
+    [("x", "c")],
+    [("a", "[x] = 2"), ("b", "[b] = 1 / 0"), ("c", "[x] = 1")],
+  ) fails Refusal.refused("b", :stopped(_))
+}
+
 test "the limit on rounds is no limit on the length of a chain" {
   last = spare_rounds + 10
   chain = List.filled_by(last, at => ("{at}", "[n/{at}] = [n/{at + 1}] + 1"))

@@ -154,7 +154,7 @@ fn Progress.attempt(
   repair = judging.judge(script, others, rows, outcome) catch setback {
     // One that can't run takes nothing, or two could take a record from each other for ever.
     if not setback.can_run { rows.retain((key, _) => not others.owners.has(key)) }
-    return (:refused(setback), rows)
+    return (:refused(with_intruder(setback, was, name)), rows)
   }
 
   (:repaired(repair), rows)
@@ -166,6 +166,16 @@ fn Progress.may_write(self, catalog: Catalog, was: Catalog, name: Str, key: Str)
   holder = catalog.owners.get(key) else return true
   state = @states.get(holder) else return false
   state.gives_way() or (was.owners.get(key) == name and not state.is_finished)
+}
+
+// If it was refused a record of its own, the fault lies with the one that got there first.
+fn with_intruder(take setback: Setback, was: Catalog, name: Str) -> Setback {
+  if setback.problem is :owned(lost) and was.owners.get(lost.key) == name {
+    intrusion = AlreadyOwned { key: lost.key, owner: name }
+    Setback { ..setback, problem: :owned(intrusion), intruder: lost.owner }
+  } else {
+    setback
+  }
 }
 
 // A repair that has lost one of its records to this calculation can't be stored.
