@@ -55,8 +55,8 @@ pub fn Writers.of_keys(self, keys: [Text]) -> Set<Int> {
   @matching(keys.map(key => key.split('/').map(text => part_of(text))))
 }
 
-// Returns those that could write a record that this script could read.
-pub fn Writers.sources_of(self, script: Script) -> List<Int> {
+// A script's suppliers are those that could write a record that it could read.
+pub fn Writers.suppliers_of(self, script: Script) -> List<Int> {
   var reads = Reads { script }
   _ = reads.add_block(script.body)
   @matching(reads.keys.into_list()).keys().sorted()
@@ -156,10 +156,10 @@ fn spelling(formula: Formula, pattern: [KeyPart]) -> Text? {
   key
 }
 
-// Puts those that could feed each other in one group, and each group after those that could feed
-// it. A calculation that only feeds one way has a group to itself.
-pub fn groups(sources: [List<Int>]) -> List<List<Int>> {
-  graph.Graph.of_lists(sources)
+// Puts those that could feed each other in one group, and each group after its members' suppliers.
+// A calculation that only feeds one way has a group to itself.
+pub fn groups(suppliers: [List<Int>]) -> List<List<Int>> {
+  graph.Graph.of_lists(suppliers)
     .strongly_connected_components()
     .to_lists()
     .map(group => group.sorted())

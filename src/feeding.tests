@@ -30,7 +30,7 @@ test "braces stand for any number, and for nothing else" {
 fn could_feed(writer: Str, reader: Str) -> Bool {
   var writers = Writers()
   writers.add(0, parser.parse(writer))
-  writers.sources_of(parser.parse(reader)) == [0]
+  writers.suppliers_of(parser.parse(reader)) == [0]
 }
 
 const key_parts: List<Text> = ["a", "1", "2", `{i}`]

@@ -95,15 +95,15 @@ pub fn Plan.break_one(edit self, seed: u64) -> Text {
   broken.name
 }
 
-// Adds a ring of calculations that never settle, and returns their names in order. Some of the
+// Adds a circle of calculations that never settle, and returns their names in order. Some of the
 // others come to read it, and it has branches that would read them.
-pub fn Plan.add_ring(edit self, seed: u64) -> List<Text> {
-  var rng = random.new(seed), ring: List<Text> = ["AA", "BB", "CC", "DD"]
-  rng.shuffle(edit ring)
-  ring.truncate(2 + rng.below(3))
+pub fn Plan.add_restless_circle(edit self, seed: u64) -> List<Text> {
+  var rng = random.new(seed), circle: List<Text> = ["AA", "BB", "CC", "DD"]
+  rng.shuffle(edit circle)
+  circle.truncate(2 + rng.below(3))
   for edit reader in @calculations {
     key = "{reader.name}/1"
-    member = ring[rng.below(ring.size)]
+    member = circle[rng.below(circle.size)]
     match rng.below(4) {
       0 => reader.lines.push("[{key}] = [{member}]")
       1 => reader.lines.push("[{key}] = 1 / ([{member}] < 0)")
@@ -112,10 +112,10 @@ pub fn Plan.add_ring(edit self, seed: u64) -> List<Text> {
     }
   }
 
-  for at, name in ring {
+  for at, name in circle {
     @stored[name] = 0
     @owners[name] = name
-    next = ring[(at + 1) % ring.size]
+    next = circle[(at + 1) % circle.size]
     @calculations.push(Planned {
       name,
       lines: ["[{name}] = [{next}] + exists [spare] + {Int(at == 0)}"],
@@ -123,11 +123,11 @@ pub fn Plan.add_ring(edit self, seed: u64) -> List<Text> {
     })
   }
 
-  ring.sorted()
+  circle.sorted()
 }
 
 // Whether a chain of others leads back to this one, going by the keys that their scripts name.
-pub fn Plan.is_in_circle(self, name: Str) -> Bool {
+pub fn Plan.shares_a_group(self, name: Str) -> Bool {
   var fed = Set<Text>()
   for _ in 0..@calculations.size {
     for writer in @calculations {

@@ -45,7 +45,7 @@ pub fn refresh(edit catalog: Catalog, calculations: Map<Text, Calculation>) -> M
   names = calculations.keys()
   var writers = Writers(), progress = Progress(names)
   for at, name in names { writers.add(at, calculations[name].script) }
-  sources = calculations.map((_, calculation) => writers.sources_of(calculation.script))
+  suppliers = calculations.map((_, calculation) => writers.suppliers_of(calculation.script))
 
   // One pass is enough, unless someone has copied one calculation's file over another's. That one
   // then owns records which its script can't write. The groups go by the scripts, so a reader of
@@ -53,12 +53,12 @@ pub fn refresh(edit catalog: Catalog, calculations: Map<Text, Calculation>) -> M
   while not calculations.all((name, _) => progress.states[name].is_settled(catalog.records)) {
     invariant progress.is_sound(was, catalog, calculations)
 
-    for group in feeding.groups(sources) {
+    for group in feeding.groups(suppliers) {
       invariant progress.is_sound(was, catalog, calculations)
 
       // If one that could feed them has failed, they would only be worked out on its old numbers.
-      feeders = Set.of(group.flat_map(at => copy sources[at])).difference(Set.of(group))
-      if feeders.all(at => progress.states[names[at]].has_succeeded()) {
+      upstream = Set.of(group.flat_map(at => copy suppliers[at])).difference(Set.of(group))
+      if upstream.all(at => progress.states[names[at]].has_succeeded()) {
         settle_group(
           edit progress,
           edit catalog,

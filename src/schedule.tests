@@ -224,7 +224,7 @@ test "one that takes a record that its owner still writes is blamed, and not its
   ) fails Refusal.refused("taker", :owned(AlreadyOwned { key: "x", owner: "owner" }))
 }
 
-test "an old owner in a circle may write a record on old numbers, and its taker still gets it" {
+test "an old owner in a group may write a record on old numbers, and its taker still gets it" {
   expect in_any_order(
     "b = 0\nc = 0\nx = 1",
     [("b", "B"), ("c", "C"), ("x", "B")],
@@ -304,11 +304,11 @@ test "if no record depends on itself, they get their answer, whoever owned what"
   expect records_after(plan, calculations_of(plan)) == plan.expected
 }
 
-test "outside a circle, no step is worked out if its inputs end up unchanged" {
+test "in a group of one, no step is worked out if its inputs end up unchanged" {
   plan = Plan(u64(each(0..2000)))
   var calculations = calculations_of(plan)
   for name in calculations.keys() {
-    if plan.is_in_circle(name) { continue }
+    if plan.shares_a_group(name) { continue }
 
     // Its saved steps fit the planned records, so only a run on any others would spring a trap.
     var trapped = calculation_of(calculations[name].source, kept_on: plan.expected)
@@ -332,13 +332,13 @@ test "if one is broken, it gets the blame, whatever that does to its readers" {
   panic("the refresh should have failed")
 }
 
-test "if a ring never settles, all of it gets the blame, and none of its readers" {
+test "if a circle never settles, all of it gets the blame, and none of its readers" {
   seed = u64(each(0..500))
   var plan = Plan(seed)
-  ring = plan.add_ring(seed + 2000)
+  circle = plan.add_restless_circle(seed + 2000)
   calculations = calculations_of(plan)
   _ = records_after(plan, calculations) catch reason {
-    expect reason == :unsettled(ring)
+    expect reason == :unsettled(circle)
     return
   }
 
