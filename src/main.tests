@@ -22,13 +22,21 @@ const sweater = `
   if count > 110 { [table/darts] = 2 } else { [table/plain] = 1 }
   `
 
+fn with_empty_disk(scene: fn()) { scenarios.run(main, autostart: false, scene) }
+
+fn with_empty_store(scene: fn()) {
+  with_empty_disk(() => {
+    expect output("init") == ""
+    scene()
+  })
+}
+
 fn with_store(scene: fn()) {
-  scenarios.run(main, autostart: false, () => {
+  with_empty_store(() => {
     scenarios.write_file("measurements", "bust = 100\nrepeat = 8\n")
     scenarios.write_file("corrections", "bust = 120\nrepeat = 6\n")
     scenarios.write_file("sweater", sweater)
     scenarios.write_file("tally", "[bust] = [bust] + 1")
-    expect output("init") == ""
     expect output("load measurements") == ""
     scene()
   })
@@ -184,8 +192,7 @@ const hat = `
   `
 
 test "a change of yarn moves a lookup and a branch in the commit, but not in steps" with scenarios {
-  scenarios.run(main, autostart: false, () => {
-    expect output("init") == ""
+  with_empty_store(() => {
     scenarios.write_file("hat.script", hat)
     scenarios.write_file("yarns.txt", "yarn = 1\ngauge/1 = 22\ngauge/2 = 20\n")
     expect output("load yarns.txt") == ""
@@ -661,8 +668,7 @@ const hemmed_body = `
 
 test "a calculation can hand a record over, and then read it" with scenarios {
   (body_name, yoke_name) = each(("body", "yoke"), ("yoke", "body"))
-  scenarios.run(main, autostart: false, () => {
-    expect output("init") == ""
+  with_empty_store(() => {
     _ = keep_script(body_name, hemmed_body)
     _ = keep_script(yoke_name, `if exists [top_down] { [chest] = 208 }`)
     expect output("set top_down 1") == ""
@@ -676,9 +682,15 @@ test "a calculation can hand a record over, and then read it" with scenarios {
   })
 }
 
-fn store_files() -> List<List<u8>?> {
-  paths = List.filled_by(12, number => "db/transactions/{number}") + ["db/catalog"]
-  paths.map(path => scenarios.read_file_bytes(path))
+// Returns every file of `db`, by its path inside that folder.
+fn store_files() -> Map<Text, List<u8>> {
+  var files = Map<Text, List<u8>>()
+  for path, contents in scenarios.main_host().edit_disk(disk => copy disk.files) {
+    if path.strip_prefix("db/") is some(inside) { files[inside] = contents }
+  }
+
+  expect files.has("catalog")
+  files
 }
 
 fn expect_none_refreshed(message: Str) {
@@ -817,7 +829,7 @@ test "a preview beside a change sees the store before it or after it" with scena
 }
 
 test "whatever fails, init can be run again" with scenarios {
-  scenarios.run(main, autostart: false, () => check_all_or_nothing("db init", reads: whole_state))
+  with_empty_disk(() => check_all_or_nothing("db init", reads: whole_state))
 }
 
 test "whatever fails, a file of corrections is stored whole or not at all" with scenarios {
@@ -862,12 +874,19 @@ fn with_stale_vest(scene: fn()) {
 // The last of these shows the kept script and steps, and what it owns.
 const kept_state: List<Text> = whole_state + ["db check", "db check vest"]
 
+// A fault may leave the old numbered files. A refresh saves each kept calculation under the next
+// number, and does so again if it's run a second time. Returns the paths of all of those.
+fn numbered_files() -> List<Text> {
+  numbers = store_files().filter_map((path, _) => path.strip_prefix("transactions/")?.to_int())
+  highest = numbers.max() else panic("a calculation is kept")
+  kept = output("check").lines().size
+  List.filled_by(highest + 2 * kept, at => "db/transactions/{at + 1}")
+}
+
 test "whatever fails, writes, removals and steps are kept together or not at all" with scenarios {
   command = each("db keep vest", "db refresh vest", "db forget vest")
   with_stale_vest(() => {
-    // A fault may leave the old files, and a refresh that's run again saves under the next number.
-    numbered = List.filled_by(6, number => "db/transactions/{number}")
-    check_all_or_nothing(command, reads: kept_state, ignored_files: numbered)
+    check_all_or_nothing(command, reads: kept_state, ignored_files: numbered_files())
   })
 }
 
@@ -899,8 +918,7 @@ const three_state: List<Text> = whole_state + ["db check band", "db check body",
 test "whatever fails, all the calculations are refreshed or none is" with scenarios {
   set_time_limit(120s)
   with_three_stale(() => {
-    numbered = List.filled_by(16, number => "db/transactions/{number}")
-    check_all_or_nothing("db refresh", reads: three_state, ignored_files: numbered)
+    check_all_or_nothing("db refresh", reads: three_state, ignored_files: numbered_files())
   })
 }
 
@@ -916,10 +934,7 @@ fn rename_folder(from: Path, to: Path) {
 
 // Copies the files of `db` to a new store.
 fn copy_store(to: Str) {
-  for path in List.filled_by(12, number => "transactions/{number}") + ["catalog"] {
-    contents = scenarios.read_file_bytes("db/{path}") else continue
-    scenarios.write_file("{to}/{path}", contents)
-  }
+  for path, contents in store_files() { scenarios.write_file("{to}/{path}", contents) }
 }
 
 // More than any command makes.
@@ -945,8 +960,8 @@ fn run_during_restore(command: Str, operation: Int) -> CommandResult? {
 
 test "a backup that's restored during a refresh keeps its records and a correction" with scenarios {
   (command, operation) = (each("refresh", "refresh big"), each(1..=file_operations))
-  scenarios.run(main, autostart: false, () => {
-    expect output("init") == "" and output("set m 1") == "" and output("set extra 7") == ""
+  with_empty_store(() => {
+    expect output("set m 1") == "" and output("set extra 7") == ""
     copy_store("backup")
     expect output("remove extra") == ""
     _ = keep_script("big", `for i in 1 to 15 { x = [m] + i } [a] = [m]`)
@@ -1051,7 +1066,7 @@ const old_transaction: [u8] = embed "old_store/transaction"
 const old_script: [u8] = embed "old_store/sweater.script"
 
 fn with_old_store(scene: fn()) {
-  scenarios.run(main, autostart: false, () => {
+  with_empty_disk(() => {
     scenarios.write_file("db/catalog", old_catalog)
     scenarios.write_file("db/transactions/2", old_transaction)
     scene()
@@ -1139,8 +1154,7 @@ fn PlainStore.begin_or_commit(edit self, name: Str) {
 
 test "overlapping transactions store what fresh runs at their commits would" (seed: u64)
     with scenarios {
-  scenarios.run(main, autostart: false, () => {
-    expect output("init") == ""
+  with_empty_store(() => {
     var plain = PlainStore { generator: model.Generator(seed) }
     plain.correct()
     for _ in 0..16 {
@@ -1204,13 +1218,18 @@ fn Trial.compare_change(
   })
 }
 
+// The script uses the tables that the generator was last given.
+fn Trial.begin_random_script(edit self, name: Text) {
+  lines = @generator.script()
+  scenarios.write_file("script", model.source(lines))
+  @compare_change("begin {name} script", (edit plain) => plain.begin(name, lines))
+}
+
 // A script never writes the measurements, or nearly all would feed on themselves.
 fn Trial.begin(edit self, name: Text) {
   @generator.tables_written = [name, "both"]
   @generator.tables_tested = ["rare", "hat", "vest", "both"]
-  lines = @generator.script()
-  scenarios.write_file("script", model.source(lines))
-  @compare_change("begin {name} script", (edit plain) => plain.begin(name, lines))
+  @begin_random_script(name)
 }
 
 fn Trial.end(edit self, name: Text) {
@@ -1259,7 +1278,6 @@ fn Trial.step(edit self) {
 
 // Returns the kinds of things that it met.
 fn compare_with_keeping_model(seed: u64, steps: Int) -> List<Text> {
-  expect output("init") == ""
   var trial = Trial { generator: model.Generator(seed) }
   trial.correct("hat")
   for _ in 0..steps { trial.step() }
@@ -1276,12 +1294,12 @@ fn compare_with_keeping_model(seed: u64, steps: Int) -> List<Text> {
 }
 
 test "kept calculations do what their model does" (seed: u64) with scenarios {
-  scenarios.run(main, autostart: false, () => _ = compare_with_keeping_model(seed, 30))
+  with_empty_store(() => _ = compare_with_keeping_model(seed, 30))
 }
 
 test "a long run beside the model meets every refusal, removal and standing" with scenarios {
   set_time_limit(120s)
-  scenarios.run(main, autostart: false, () => {
+  with_empty_store(() => {
     met = compare_with_keeping_model(1, 2000)
     refusals = "set owned,remove owned,commit owned,keep owned,refresh owned,refresh stuck"
     feeding = "keep feeds_on_itself,refresh feeds_on_itself"
@@ -1298,9 +1316,7 @@ fn Trial.keep_after(edit self, earlier: [Text], name: Text) {
   @generator.tables_written = [name]
   while not @plain.kept.has(name) {
     @fill_in(earlier + ["t", name])
-    lines = @generator.script()
-    scenarios.write_file("script", model.source(lines))
-    @compare_change("begin {name} script", (edit plain) => plain.begin(name, lines))
+    @begin_random_script(name)
     if @plain.open.has(name) {
       @compare("keep {name}", none, (edit plain) => plain.keep(name))
     }
@@ -1324,7 +1340,6 @@ fn Trial.fill_in(edit self, tables: [Text]) {
 
 // Returns the kinds of things that it met.
 fn compare_refreshing_all(seed: u64, batches: Int) -> List<Text> {
-  expect output("init") == ""
   var trial = Trial { generator: model.Generator(seed) }, order = List<Text>()
   while order.size < 3 {
     order.push_unique(trial.generator.pick(["body", "cuff", "hem"]))
@@ -1355,13 +1370,13 @@ fn compare_refreshing_all(seed: u64, batches: Int) -> List<Text> {
 }
 
 test "refreshing them all is refreshing each after those that it reads" (seed: u64) with scenarios {
-  scenarios.run(main, autostart: false, () => _ = compare_refreshing_all(seed, 6))
+  with_empty_store(() => _ = compare_refreshing_all(seed, 6))
 }
 
 test "those trials meet refusals, and names that aren't in the order of reading" with scenarios {
   var met = List<Text>()
   for seed in 0..10 {
-    scenarios.run(main, autostart: false, () => met.append(compare_refreshing_all(u64(seed), 6)))
+    with_empty_store(() => met.append(compare_refreshing_all(u64(seed), 6)))
   }
 
   expect met.has("refusal") and met.count(kind => kind == "out of order") >= 10
