@@ -4,50 +4,14 @@ import sim
 import server/scenarios { CommandResult, check_all_or_nothing, check_concurrent, run_command }
 import ./keeping_model
 import ./model
-
-// Runs a command on the store `db`, which has to succeed, and returns what it printed.
-fn output(command: Str) -> Text {
-  outcome = run_command("db {command}")
-  expect outcome == CommandResult { stdout: outcome.stdout }
-  outcome.stdout
+import ./scenes {
+  begin_script, damage, keep_script, kept_state, output, owned, refusal, store_files, sweater,
+  three_state, vest, vest_table, whole_state, with_body_and_cuff, with_empty_store, with_kept_vest,
+  with_open_sweater, with_stale_vest, with_store, with_three_stale,
 }
 
-fn refusal(message: Str) -> CommandResult {
-  CommandResult { exit_code: 1, stderr: "restitch: {message}\n" }
-}
-
-const sweater = `
-  count = round_up([bust], [repeat])
-  [table/count] = count
-  if count > 110 { [table/darts] = 2 } else { [table/plain] = 1 }
-  `
-
-fn with_empty_disk(scene: fn()) { scenarios.run(main, autostart: false, scene) }
-
-fn with_empty_store(scene: fn()) {
-  with_empty_disk(() => {
-    expect output("init") == ""
-    scene()
-  })
-}
-
-fn with_store(scene: fn()) {
-  with_empty_store(() => {
-    scenarios.write_file("measurements", "bust = 100\nrepeat = 8\n")
-    scenarios.write_file("corrections", "bust = 120\nrepeat = 6\n")
-    scenarios.write_file("sweater", sweater)
-    scenarios.write_file("tally", "[bust] = [bust] + 1")
-    expect output("load measurements") == ""
-    scene()
-  })
-}
-
-fn with_open_sweater(scene: fn()) {
-  with_store(() => {
-    expect output("begin sweater sweater") == "began sweater: 4 steps\n"
-    scene()
-  })
-}
+// Only this file can name `main`, so every other test of whole commands starts here too.
+pub fn with_empty_disk(scene: fn()) { scenarios.run(main, autostart: false, scene) }
 
 test "records are set, read and removed" with scenarios {
   with_store(() => {
@@ -94,14 +58,6 @@ test "a store's path may end in a slash or a dot" with scenarios {
   with_store(() => {
     expect run_command("{path} set bust 1") == CommandResult {} and output("get bust") == "1\n"
   })
-}
-
-// Flips a bit of the file, or cuts it short.
-fn damage(path: Str, position: Int, bit: u8?) {
-  var contents = scenarios.read_file_bytes(path) else panic("the file was saved")
-  at = position % contents.size
-  if bit is some(n) { contents[at] ^= u8(1) << (n % 8) } else { contents.truncate(at) }
-  scenarios.write_file(path, contents)
 }
 
 test "a damaged catalog is never read or replaced" (position: u16, bit: u8?) with scenarios {
@@ -272,36 +228,6 @@ test "a damaged transaction can only be aborted" (position: u16, bit: u8?) with 
   })
 }
 
-const vest = `
-  for size in 1 to 2 {
-    if not exists [skip/{size}] {
-      [table/{size}/cast_on] = round_nearest(170 + size * 20, 8)
-    }
-  }
-  [table/rows] = exists [table/1/cast_on] + exists [table/2/cast_on]
-  `
-
-const vest_table = "table/1/cast_on = 192\ntable/2/cast_on = 208\ntable/rows = 2\n"
-
-fn begin_script(name: Str, source: Str) {
-  scenarios.write_file("script", source)
-  _ = output("begin {name} script")
-}
-
-// Returns what the keep printed.
-fn keep_script(name: Str, source: Str) -> Text {
-  begin_script(name, source)
-  output("keep {name}")
-}
-
-// The calculation's file is transactions/2.
-fn with_kept_vest(scene: fn()) {
-  with_store(() => {
-    _ = keep_script("vest", vest)
-    scene()
-  })
-}
-
 test "a keep stores and ends a transaction as a commit does" with scenarios {
   with_store(() => {
     scenarios.write_file("vest", vest)
@@ -351,10 +277,6 @@ test "a keep that fails leaves the transaction open, and the calculation as it w
     expect output("abort vest") == ""
     expect keep_script("vest", "").ends_with(" 0 writes, 3 removed\n")
   })
-}
-
-fn owned(key: Str, owner: Str) -> CommandResult {
-  refusal("the record {key} is owned by the kept calculation {owner}")
 }
 
 test "nothing else writes or removes an owned record, even with the same number" with scenarios {
@@ -582,25 +504,6 @@ test "a calculation whose file is gone fails, and the tester never needs it" wit
   })
 }
 
-const body = `
-  for size in 1 to 2 {
-    if not exists [skip/{size}] {
-      [body/{size}/cast_on] = 160 + size * 16
-    }
-  }
-  `
-
-// Both are stale. The cuff's file is transactions/2, and the body's is transactions/4.
-fn with_body_and_cuff(scene: fn()) {
-  with_store(() => {
-    _ = keep_script("cuff", "[cuff/cast_on] = 40 + 8 * exists [loose]")
-    _ = keep_script("body", body)
-    scenarios.write_file("corrections", "skip/2 = 1\nloose = 1\n")
-    expect output("load corrections") == ""
-    scene()
-  })
-}
-
 test "a refresh with no name refreshes them all, and counts as the last of each" with scenarios {
   with_body_and_cuff(() => {
     expect output("refresh").lines() == [
@@ -680,17 +583,6 @@ test "a calculation can hand a record over, and then read it" with scenarios {
     expect output("list") == "chest = 208\nhem = 216\ntop_down = 1\n"
     expect run_command("db set chest 1") == owned("chest", yoke_name)
   })
-}
-
-// Returns every file of `db`, by its path inside that folder.
-fn store_files() -> Map<Text, List<u8>> {
-  var files = Map<Text, List<u8>>()
-  for path, contents in scenarios.main_host().edit_disk(disk => copy disk.files) {
-    if path.strip_prefix("db/") is some(inside) { files[inside] = contents }
-  }
-
-  expect files.has("catalog")
-  files
 }
 
 fn expect_none_refreshed(message: Str) {
@@ -813,8 +705,6 @@ table Concurrent | arguments: Str {
   abort          | "db abort sweater"
 }
 
-const whole_state: List<Text> = ["db list", "db status"]
-
 test "two commands at once act as if one ran after the other" with scenarios {
   (first, second) = (each(Concurrent.all), each(Concurrent.all))
   with_open_sweater(() => {
@@ -862,18 +752,6 @@ test "whatever fails, a commit is stored whole and once, or not at all" with sce
   })
 }
 
-// The vest is kept and stale, and another script for it is open, in transactions/3.
-fn with_stale_vest(scene: fn()) {
-  with_kept_vest(() => {
-    begin_script("vest", "[table/rows] = 0  [table/plain] = [bust]")
-    expect output("set skip/2 1") == ""
-    scene()
-  })
-}
-
-// The last of these shows the kept script and steps, and what it owns.
-const kept_state: List<Text> = whole_state + ["db check", "db check vest"]
-
 // A fault may leave the old numbered files. A refresh saves each kept calculation under the next
 // number, and does so again if it's run a second time. Returns the paths of all of those.
 fn numbered_files() -> List<Text> {
@@ -904,16 +782,6 @@ test "a change beside a keep never gets at a record that the keep has taken" wit
     check_concurrent(change, "db keep vest", reads: kept_state)
   })
 }
-
-// The band reads the cuff, so it has to be repaired after it.
-fn with_three_stale(scene: fn()) {
-  with_body_and_cuff(() => {
-    _ = keep_script("band", "[band] = [cuff/cast_on] + [bust]")
-    scene()
-  })
-}
-
-const three_state: List<Text> = whole_state + ["db check band", "db check body", "db check cuff"]
 
 test "whatever fails, all the calculations are refreshed or none is" with scenarios {
   set_time_limit(120s)
