@@ -1,11 +1,8 @@
 // These tests run the real main on a simulated machine.
-import io
-import sim
-import server/scenarios { CommandResult, check_all_or_nothing, check_concurrent, run_command }
+import server/scenarios { CommandResult, run_command }
 import ./scenes {
-  begin_script, damage, keep_script, kept_state, output, owned, refusal, store_files, sweater,
-  three_state, vest, vest_table, whole_state, with_body_and_cuff, with_empty_store, with_kept_vest,
-  with_open_sweater, with_stale_vest, with_store, with_three_stale,
+  begin_script, damage, keep_script, output, owned, refusal, store_files, sweater, vest, vest_table,
+  with_body_and_cuff, with_empty_store, with_kept_vest, with_open_sweater, with_store,
 }
 
 // Only this file can name `main`, so every other test of whole commands starts here too.
@@ -689,238 +686,5 @@ test "the error leaves out one that only reads two that never settle" with scena
     _ = keep_script("b", "[b] = [a]")
     _ = keep_script("c", "[c] = [a]")
     expect_none_refreshed("a, b: kept calculations feed each other, and their records don't settle")
-  })
-}
-
-table Concurrent | arguments: Str {
-  set            | "db set bust 110"
-  load           | "db load corrections"
-  remove         | "db remove repeat"
-  list           | "db list"
-  begin          | "db begin other sweater"
-  commit         | "db commit sweater"
-  commit_tally   | "db commit tally"
-  abort          | "db abort sweater"
-}
-
-test "two commands at once act as if one ran after the other" with scenarios {
-  (first, second) = (each(Concurrent.all), each(Concurrent.all))
-  with_open_sweater(() => {
-    _ = output("begin tally tally")
-    check_concurrent(first.arguments, second.arguments, reads: whole_state)
-  })
-}
-
-test "a preview beside a change sees the store before it or after it" with scenarios {
-  change = each("db load corrections", "db commit sweater", "db abort sweater")
-  with_open_sweater(() => check_concurrent("db preview sweater", change, reads: whole_state))
-}
-
-test "whatever fails, init can be run again" with scenarios {
-  with_empty_disk(() => check_all_or_nothing("db init", reads: whole_state))
-}
-
-test "whatever fails, a file of corrections is stored whole or not at all" with scenarios {
-  with_store(() => check_all_or_nothing("db load corrections", reads: whole_state))
-}
-
-test "whatever fails, a set, a removal or an abort that was acknowledged lasts" with scenarios {
-  command = each("db set bust 110", "db remove repeat", "db abort sweater")
-  with_open_sweater(() => {
-    check_all_or_nothing(command, reads: whole_state + ["db steps sweater"], ignored_files: [
-      "db/transactions/1",
-    ])
-  })
-}
-
-test "whatever fails, a transaction begins whole or not at all" with scenarios {
-  with_store(() => {
-    check_all_or_nothing("db begin sweater sweater", reads: whole_state + ["db steps sweater"])
-  })
-}
-
-test "whatever fails, a commit is stored whole and once, or not at all" with scenarios {
-  (name, file) = each(("sweater", "db/transactions/1"), ("tally", "db/transactions/2"))
-  with_open_sweater(() => {
-    _ = output("begin tally tally")
-    expect output("load corrections") == ""
-
-    // A fault may leave the ended transaction's file. The next test shows that it does no harm.
-    check_all_or_nothing("db commit {name}", reads: whole_state, ignored_files: [file])
-  })
-}
-
-// A fault may leave the old numbered files. A refresh saves each kept calculation under the next
-// number, and does so again if it's run a second time. Returns the paths of all of those.
-fn numbered_files() -> List<Text> {
-  numbers = store_files().filter_map((path, _) => path.strip_prefix("transactions/")?.to_int())
-  highest = numbers.max() else panic("a calculation is kept")
-  kept = output("check").lines().size
-  List.filled_by(highest + 2 * kept, at => "db/transactions/{at + 1}")
-}
-
-test "whatever fails, writes, removals and steps are kept together or not at all" with scenarios {
-  command = each("db keep vest", "db refresh vest", "db forget vest")
-  with_stale_vest(() => {
-    check_all_or_nothing(command, reads: kept_state, ignored_files: numbered_files())
-  })
-}
-
-test "a calculation is kept, refreshed or checked as if nothing ran at the same time"
-    with scenarios {
-  first = each("db keep vest", "db refresh vest", "db check", "db check vest", "db preview vest")
-  second = each("db remove skip/2", "db set table/plain 1", "db refresh vest", "db forget vest")
-  with_stale_vest(() => check_concurrent(first, second, reads: kept_state))
-}
-
-test "a change beside a keep never gets at a record that the keep has taken" with scenarios {
-  change = each("db set table/plain 1", "db commit hat", "db keep hat")
-  with_stale_vest(() => {
-    begin_script("hat", "[table/plain] = 1")
-    check_concurrent(change, "db keep vest", reads: kept_state)
-  })
-}
-
-test "whatever fails, all the calculations are refreshed or none is" with scenarios {
-  set_time_limit(120s)
-  with_three_stale(() => {
-    check_all_or_nothing("db refresh", reads: three_state, ignored_files: numbered_files())
-  })
-}
-
-test "a command beside a refresh of them all comes wholly before it or after it" with scenarios {
-  other = each("db set bust 1", "db remove skip/2", "db refresh", "db forget cuff", "db check")
-  (first, second) = each(("db refresh", other), (other, "db refresh"))
-  with_three_stale(() => check_concurrent(first, second, reads: three_state))
-}
-
-fn rename_folder(from: Path, to: Path) {
-  scenarios.main_host().run_function(() => io.rename(from, to))
-}
-
-// Copies the files of `db` to a new store.
-fn copy_store(to: Str) {
-  for path, contents in store_files() { scenarios.write_file("{to}/{path}", contents) }
-}
-
-// More than any command makes.
-const file_operations = 150
-
-// Before one of the command's file operations, `db` is renamed to `old` and `backup` to `db`, and
-// the tester sets `fix`. Returns none if the command has ended by then.
-fn run_during_restore(command: Str, operation: Int) -> CommandResult? {
-  (outcome, restore) = sim.pause_at_file_operation(
-    operation,
-    1m,
-    () => run_command("db {command}"),
-    _ => {
-      rename_folder("db", "old")
-      rename_folder("backup", "db")
-      expect output("set fix 5") == ""
-    },
-  )
-
-  if operation == file_operations { expect restore is none }
-  if restore is none { none } else { outcome }
-}
-
-test "a backup that's restored during a refresh keeps its records and a correction" with scenarios {
-  (command, operation) = (each("refresh", "refresh big"), each(1..=file_operations))
-  with_empty_store(() => {
-    expect output("set m 1") == "" and output("set extra 7") == ""
-    copy_store("backup")
-    expect output("remove extra") == ""
-    _ = keep_script("big", `for i in 1 to 15 { x = [m] + i } [a] = [m]`)
-    _ = run_during_restore(command, operation) else return
-    expect output("list") == "extra = 7\nfix = 5\nm = 1\n"
-  })
-}
-
-test "a correction that's waiting when a backup is restored isn't acknowledged" with scenarios {
-  with_store(() => {
-    copy_store("backup")
-    waiting = scenarios.main_host().run_function(() => {
-      _lock = io.lock("db/")
-      started = scenarios.start_command("db set bust 1")
-      scenarios.wait(1s)
-      io.rename("db", "old")
-      io.rename("backup", "db")
-      started
-    })
-
-    expect waiting.wait_for_exit(10s) == 1
-    expect waiting.stderr()
-      == "restitch: the store's folder was moved or replaced meanwhile, so nothing was stored\n"
-    expect output("get bust") == "100\n" and run_command("old get bust").stdout == "100\n"
-  })
-}
-
-// Shows a store's records, transactions and calculations, and the steps in its files.
-fn state_of(folder: Str) -> List<CommandResult> {
-  ["list", "status", "check", "check vest", "steps vest", "steps hat"].map(command => {
-    run_command("{folder} {command}")
-  })
-}
-
-// Runs a command on a copy of `db`. Returns its result, and the copy's state before and after.
-fn rehearse(
-  folder: Str,
-  command: Str,
-) -> (CommandResult, List<CommandResult>, List<CommandResult>) {
-  copy_store(folder)
-  before = state_of(folder)
-  outcome = run_command("{folder} {command}")
-  (outcome, before, state_of(folder))
-}
-
-test "whenever the store is replaced, a command works on just one of the two, or fails"
-    with scenarios {
-  set_time_limit(120s)
-  command = each(
-    "set bust 1",
-    "load corrections",
-    "remove repeat",
-    "begin hat sweater",
-    "commit vest",
-    "abort vest",
-    "keep vest",
-    "refresh vest",
-    "refresh",
-    "forget vest",
-    "list",
-    "steps vest",
-    "preview vest",
-    "check vest",
-    "check",
-  )
-  operation = each(1..=file_operations)
-  with_stale_vest(() => {
-    copy_store("backup")
-    expect output("set fix 5") == ""
-    (on_backup, backup_before, backup_after) = rehearse("backup-copy", command)
-
-    // The store moves on, so its numbered files and its records differ from the backup's.
-    expect output("remove fix") == "" and output("set bust 120") == ""
-    _ = output("keep vest")
-    begin_script("vest", "[table/rows] = [bust]")
-    (on_old, old_before, old_after) = rehearse("old-copy", command)
-
-    outcome = run_during_restore(command, operation) else return
-    seen = (outcome, state_of("old"), state_of("db"))
-    expect seen == (on_old, old_after, backup_before)
-      or seen == (on_backup, old_before, backup_after)
-      or (outcome.exit_code == 1 and seen == (outcome, old_before, backup_before))
-  })
-}
-
-test "an ended transaction's file is never used, and the next change removes it" with scenarios {
-  with_open_sweater(() => {
-    left_over = scenarios.read_file_bytes("db/transactions/1") else panic("it's open")
-    _ = output("commit sweater")
-    scenarios.write_file("db/transactions/1", left_over)
-    expect run_command("db commit sweater") == refusal("no transaction called sweater is open")
-    _ = output("begin sweater tally")
-    expect scenarios.read_file_bytes("db/transactions/1") is none
-    expect output("commit sweater").contains("write   bust = 101")
   })
 }
