@@ -6,7 +6,7 @@
 import graph
 import ./feeding { Writers }
 import ./judging { Setback }
-import ./ownership { AlreadyOwned, Problem }
+import ./ownership { Problem }
 import ./store { Catalog }
 import ./turns { Calculation, Progress, State }
 
@@ -19,7 +19,6 @@ pub data Failure {
   calculations: read Map<Text, Calculation>,
   writers: read Writers,
   progress: read Progress,
-  was: read Catalog,
   catalog: read Catalog,
 }
 

@@ -70,7 +70,7 @@ pub fn refresh(edit catalog: Catalog, calculations: Map<Text, Calculation>) -> M
     }
 
     if progress.states.any((_, state) => state.is_in_trouble()) {
-      fail blame.Failure { calculations, writers, progress, was, catalog }.refusal()
+      fail blame.Failure { calculations, writers, progress, catalog }.refusal()
     }
   }
 
