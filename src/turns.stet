@@ -180,6 +180,10 @@ fn with_intruder(take setback: Setback, was: Catalog, name: Str) -> Setback {
 
 // A repair that has lost one of its records to this calculation can't be stored.
 fn Progress.displace_holders(edit self, catalog: Catalog, name: Str, rows: Records) {
+  claim every other, before in old @states {
+    @states.get(other) is some(state) and state.gives_way() == before.gives_way()
+  }
+
   claim every other, state in @states {
     (old @states).get(other) is some(before)
       and if state.turn is :repaired(_) {
