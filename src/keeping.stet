@@ -96,7 +96,7 @@ pub fn repair_calculation(
   ownership.deposit(edit catalog, name, outcome.writes)
   proof ownership.a_replacement_is_current(script, old catalog, catalog, name)
 
-  removed = ownership.removed_keys(owned.keys(), outcome)
+  removed = ownership.removed_keys(owned.map((key, _) => key[..]), outcome)
   text = report.repair(script, earlier.steps, outcome)
     + report.removals(removed, owned)
     + report.ending("{verb} {name}", earlier.steps, outcome, removed.size)

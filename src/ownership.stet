@@ -299,9 +299,8 @@ pub fn keys_by_owner(catalog: Catalog) -> Map<Text, List<Text>> {
 
 // Returns the keys that a calculation owned and no longer writes. They count as removed even if
 // another calculation has taken them.
-pub fn removed_keys(take owned: List<Text>, outcome: Outcome) -> List<Text> {
-  owned.retain(key => not outcome.writes.has(key))
-  owned
+pub fn removed_keys(owned: [Str], outcome: Outcome) -> List<Text> {
+  owned.filter_map(key => if outcome.writes.has(key) { none } else { "{key}" })
 }
 
 // The rest is only for the proofs.

@@ -134,7 +134,8 @@ fn endings(
   var text = ""
   for name, calculation in calculations {
     outcome = repairs[name].outcome
-    removed = ownership.removed_keys(owned.swap_remove(name) else [], outcome)
+    keys = owned.swap_remove(name) else []
+    removed = ownership.removed_keys(keys.map(key => key[..]), outcome)
     text.add(report.ending("refreshed {name}", calculation.earlier, outcome, removed.size))
   }
 
