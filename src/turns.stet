@@ -193,6 +193,13 @@ fn Progress.displace_holders(edit self, catalog: Catalog, name: Str, rows: Recor
   }
 
   for key, _ in rows {
+    // Without this, the proof needs a long search.
+    invariant every taken, _ in rows {
+      if not _rest.has(taken) and catalog.owners.get(taken) is some(loser) {
+        @states.get(loser) is some(state) and state.turn is not :repaired(_)
+      }
+    }
+
     holder = catalog.owners.get(key) else continue
     :repaired(repair) = @states[holder].turn else continue
     setback = Setback.of(:owned(AlreadyOwned { key, owner: name }), repair.lookups, can_run: true)
